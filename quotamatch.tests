@@ -1,3 +1,11 @@
+import random
+
+fn equal_shares(names: List<Text>, step: Step = 1) -> Matcher {
+  Matcher.new(names.map(name => Destination { name }), step)
+}
+
+fn counts(matcher: Matcher) -> List<Int> { matcher.destinations().map(each => Int(each.placed)) }
+
 fn send(edit matcher: Matcher, scores: List<(Text, Int)>) -> Text {
   match matcher.assign(Map.of_pairs(scores)) {
     :placed(placement) => placement.destination
@@ -6,15 +14,15 @@ fn send(edit matcher: Matcher, scores: List<(Text, Int)>) -> Text {
 }
 
 test "an item goes to its best eligible destination" {
-  var matcher = Matcher.new(["a", "b", "c"].map(name => Destination { name }))
+  var matcher = equal_shares(["a", "b", "c"])
   expect send(edit matcher, [("a", 1), ("b", 9), ("c", 5)]) == "b"
   expect send(edit matcher, [("a", -9), ("c", -5)]) == "c"
   expect send(edit matcher, []) == "none_eligible"
-  expect matcher.destinations().map(destination => destination.placed) == [0, 1, 1]
+  expect counts(matcher) == [0, 1, 1]
 }
 
 test "a tie goes to the first name, however the scores are listed" {
-  var matcher = Matcher.new(["b", "a"].map(name => Destination { name }))
+  var matcher = equal_shares(["b", "a"])
   expect send(
     edit matcher,
     if each(true, false) { [("a", 5), ("b", 5)] } else { [("b", 5), ("a", 5)] },
@@ -22,18 +30,21 @@ test "a tie goes to the first name, however the scores are listed" {
 }
 
 test "a full destination is passed over, however well it scores" {
-  var matcher = Matcher.new([
-    Destination { name: "a", cap: 2 },
-    Destination { name: "b", cap: 1 },
-    Destination { name: "c", cap: 0 },
-  ])
+  var matcher = Matcher.new(
+    [
+      Destination { name: "a", cap: 2 },
+      Destination { name: "b", cap: 1 },
+      Destination { name: "c", cap: 0 },
+    ],
+    step: 1,
+  )
 
   sent = List.filled_by(4, _ => send(edit matcher, [("a", 900), ("b", 1), ("c", 999)]))
   expect sent == ["a", "a", "b", "all_full"]
 }
 
 test "an item that names an unknown destination is refused, and changes nothing" {
-  var matcher = Matcher.new([Destination { name: "a" }])
+  var matcher = equal_shares(["a"])
   before = matcher
   expect send(edit matcher, [("a", 9), ("z", 1)]) fails UnknownDestination { name: "z" }
   expect matcher == before
@@ -41,7 +52,66 @@ test "an item that names an unknown destination is refused, and changes nothing"
 
 test "destinations that make no sense are refused" {
   a = Destination { name: "a" }
-  expect Matcher.new([]) fails :no_destinations
-  expect Matcher.new([a, a]) fails :duplicate_name("a")
-  expect Matcher.new([Destination { ..a, cap: 1, placed: 2 }]) fails :over_cap("a")
+  expect Matcher.new([], step: 1) fails :no_destinations
+  expect Matcher.new([a, a], step: 1) fails :duplicate_name("a")
+  expect Matcher.new([Destination { ..a, cap: 1, placed: 2 }], step: 1) fails :over_cap("a")
+
+  largest = Destination { name: "b", share: max_total_share }
+  expect Matcher.new([a, largest], step: 1) fails :shares_too_large
+  expect Matcher.new([Destination { ..a, placed: 1 << 56 }], step: 1) fails :counts_too_large
+}
+
+test "a favorite wins until its handicap outweighs its lead" {
+  var matcher = equal_shares(["a", "b"], step: 10)
+  sent = List.filled_by(6, _ => send(edit matcher, [("a", 80), ("b", 60)]))
+
+  // The third item is a tie at 70, which goes to the higher score.
+  expect sent == ["a", "a", "a", "b", "a", "b"]
+  expect matcher.handicap("a") == 10 and matcher.handicap("b") == -10
+  expect matcher.handicap("z") is none
+}
+
+test "the destinations get their shares, though the smallest is the favorite" {
+  var rng = random.new(1)
+  var matcher = Matcher.new(
+    [
+      Destination { name: "a", share: 10 },
+      Destination { name: "b", share: 30 },
+      Destination { name: "c", share: 60 },
+    ],
+    step: 1,
+  )
+
+  for _ in 0..20_000 {
+    _ = send(edit matcher, [("a", 40 + rng.below(60)), ("b", rng.below(80)), ("c", rng.below(60))])
+  }
+
+  for at, target in [2_000, 6_000, 12_000] { expect (counts(matcher)[at] - target).abs() <= 50 }
+}
+
+test "what a full destination can't take is spread in proportion to the other shares" {
+  var matcher = Matcher.new(
+    [
+      Destination { name: "a", share: 10 },
+      Destination { name: "b", share: 40 },
+      Destination { name: "c", share: 50, cap: 0 },
+    ],
+    step: 1,
+  )
+
+  for _ in 0..1000 { _ = send(edit matcher, [("a", 0), ("b", 0), ("c", 0)]) }
+  expect counts(matcher) == [200, 800, 0]
+}
+
+test "the most extreme scores, shares and counts are exact" {
+  var matcher = Matcher.new(
+    [
+      Destination { name: "a", share: 1, placed: 1 << 55 },
+      Destination { name: "b", share: max_total_share - 1 },
+    ],
+    step: 0xffff_ffff,
+  )
+
+  expect matcher.handicap("a") == i128(1 << 55) * 0xffff_ffff * 0x7fff_ffff
+  expect send(edit matcher, [("a", Int.max_value()), ("b", Int.min_value())]) == "b"
 }
