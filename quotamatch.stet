@@ -79,9 +79,18 @@ pub type Matcher {
     if destination.cap is some(cap) { destination.placed <= cap }
   }
 
+  // The totals agree with the destinations, so no item is lost or counted twice.
+  claim @placed == @by_name.values().sum(destination => destination.placed)
+  claim @total_share == @by_name.values().sum(destination => destination.share)
+
 // A step of about a hundredth of the range of the scores suits most uses. A larger one keeps closer
 // to the targets, and gives up more score.
 pub fn Matcher.new(destinations: [Destination], step: Step) -> Matcher fails SetupError {
+  // The caps, shares and counts are the ones that were given.
+  claim if succeeds {
+    result.destinations() == destinations and result.step == step
+  }
+
   if destinations.is_empty() { fail :no_destinations }
 
   var by_name = Map<Text, Destination>(), total_share = 0, placed: Size = 0
@@ -104,7 +113,14 @@ pub fn Matcher.destinations(self) -> List<Destination> { @by_name.values() }
 
 // The points that will be subtracted from this destination's next score, or none if there's no such
 // destination. It's negative while the destination is short of its target.
-pub fn Matcher.handicap(self, name: Str) -> i128? { @handicap_of(try @by_name.get(name)) }
+pub fn Matcher.handicap(self, name: Str) -> i128? {
+  claim (result is not none) == @by_name.has(name)
+  claim if result is some(points) {
+    every score: Int { @adjusted(name, score) == score - points }
+  }
+
+  @handicap_of(try @by_name.get(name))
+}
 
 // This is step × surplus × average share ÷ share, rounded down. Dividing by the share makes an item
 // count for more at a small destination, so items that one destination can't take are spread over
@@ -118,8 +134,24 @@ fn Matcher.handicap_of(self, destination: Destination) -> i128 {
 
 // Says where an item would go, and changes nothing.
 pub fn Matcher.preview(self, scores: Scores) -> Outcome fails UnknownDestination {
+  claim fails == not @knows_all(scores)
+  claim if succeeds { @is_right(scores, result) }
+
   var leader: Bid? = none
   for name, score in scores {
+    invariant every seen, _ in scores { _rest.has(seen) or @by_name.has(seen) }
+    invariant if leader is some(bid) {
+      scores.get(bid.name) == bid.score
+        and @has_room_at(bid.name)
+        and bid.adjusted == @adjusted(bid.name, bid.score)
+    }
+
+    invariant every seen, its_score in scores {
+      if not _rest.has(seen) and @has_room_at(seen) {
+        leader is some(bid) and @prefers(bid.name, bid.score, seen, its_score)
+      }
+    }
+
     destination = @by_name.get(name) else fail UnknownDestination { name }
     if not destination.has_room() { continue }
     bid = Bid { name, score, adjusted: i128(score) - @handicap_of(destination) }
@@ -133,10 +165,19 @@ pub fn Matcher.preview(self, scores: Scores) -> Outcome fails UnknownDestination
 
 // Places an item, which nudges the handicaps.
 pub fn Matcher.assign(edit self, scores: Scores) -> Outcome fails UnknownDestination {
+  claim fails == not (old self).knows_all(scores)
+  claim if succeeds { (old self).is_right(scores, result) }
+
+  // The winner gets one more item, and nothing else about any destination changes.
+  claim if succeeds and result is :placed(placement) {
+    @placed == old @placed + 1 and @has_one_more(old self, placement.destination)
+  } else {
+    identical(self, old self)
+  }
+
   outcome = @preview(scores)
   if outcome is :placed(placement) {
-    edit winner = @by_name.get(placement.destination) else panic("the winner is a destination")
-    winner.placed += 1
+    @by_name[placement.destination].placed += 1
     @placed += 1
   }
 
@@ -151,4 +192,56 @@ fn Bid.beats(self, other: Bid) -> Bool {
   if @adjusted != other.adjusted { return @adjusted > other.adjusted }
   if @score != other.score { return @score > other.score }
   @name < other.name
+}
+
+// The claims above are written in terms of these definitions, which are never compiled.
+
+pub spec fn Matcher.knows_all(self, scores: Scores) -> Bool {
+  every name, _ in scores { @by_name.has(name) }
+}
+
+pub spec fn Matcher.has_room_at(self, name: Str) -> Bool {
+  destination = @by_name.get(name) else return false
+  if destination.cap is some(cap) { destination.placed < cap } else { true }
+}
+
+pub spec fn Matcher.adjusted(self, name: Str, score: Int) -> Int {
+  destination = @by_name.get(name) else return score
+  surplus = destination.placed * @total_share - @placed * destination.share
+  score - (surplus * @step).floor_div(@by_name.size * destination.share)
+}
+
+// Whether the rule puts `name` at least as high as `other`.
+pub spec fn Matcher.prefers(self, name: Str, score: Int, other: Str, other_score: Int) -> Bool {
+  lead = @adjusted(name, score) - @adjusted(other, other_score)
+  lead > 0 or (lead == 0 and (score > other_score or (score == other_score and name <= other)))
+}
+
+// An item goes to the eligible destination with room that has the highest adjusted score, and is
+// unplaced only if there's none.
+pub spec fn Matcher.is_right(self, scores: Scores, outcome: Outcome) -> Bool {
+  match outcome {
+    :placed(placement) => scores.get(placement.destination) == placement.score
+      and @has_room_at(placement.destination)
+      and every name, score in scores {
+        if @has_room_at(name) {
+          @prefers(placement.destination, placement.score, name, score)
+        }
+      }
+    :unplaced(:none_eligible) => scores.size == 0
+    :unplaced(:all_full) => scores.size > 0 and every name, _ in scores { not @has_room_at(name) }
+  }
+}
+
+pub spec fn Matcher.has_one_more(self, before: Matcher, winner: Str) -> Bool {
+  @step == before.step
+    and @total_share == before.total_share
+    and @by_name.size == before.by_name.size
+    and every name, was in before.by_name {
+      @by_name.get(name) is some(now)
+        and now.name == was.name
+        and now.share == was.share
+        and now.cap == was.cap
+        and now.placed == was.placed + (if name == winner { 1 } else { 0 })
+    }
 }
