@@ -37,7 +37,13 @@ pub fn Destination.has_room(self) -> Bool {
 // An item's score for each destination that's eligible for it, by name. Higher is better.
 pub type Scores = Map<Text, Int>
 
-pub data Placement { destination: Text, score: Int }
+pub data Placement {
+  destination: Text,
+  score: Int,
+  // How much higher the best eligible destination with room scored. This is the price of balance,
+  // so it leaves out a better destination that was full.
+  given_up: i128,
+}
 
 pub type Unplaced = none_eligible | all_full
 pub type Outcome = placed(Placement) | unplaced(Unplaced)
@@ -73,6 +79,8 @@ pub type Matcher {
   total_share: Share,
   // How many items the destinations have in all.
   pub readonly placed: Size,
+  // The score given up for balance, over all the items that this matcher has placed.
+  pub readonly given_up: i128 = 0,
 } where by_name.size > 0
   // Hard caps are never exceeded.
   claim every _, destination in @by_name {
@@ -82,6 +90,9 @@ pub type Matcher {
   // The totals agree with the destinations, so no item is lost or counted twice.
   claim @placed == @by_name.values().sum(destination => destination.placed)
   claim @total_share == @by_name.values().sum(destination => destination.share)
+
+  // Two Ints differ by less than 2^64, so this total can't overflow.
+  claim 0 <= @given_up <= @placed * (1 << 64)
 
 // A step of about a hundredth of the range of the scores suits most uses. A larger one keeps closer
 // to the targets, and gives up more score.
@@ -136,8 +147,11 @@ fn Matcher.handicap_of(self, destination: Destination) -> i128 {
 pub fn Matcher.preview(self, scores: Scores) -> Outcome fails UnknownDestination {
   claim fails == not @knows_all(scores)
   claim if succeeds { @is_right(scores, result) }
+  claim if succeeds and result is :placed(placement) {
+    @is_top_score(scores, placement.score + placement.given_up)
+  }
 
-  var leader: Bid? = none
+  var leader: Bid? = none, top_score = Int.min_value()
   for name, score in scores {
     invariant every seen, _ in scores { _rest.has(seen) or @by_name.has(seen) }
     invariant if leader is some(bid) {
@@ -152,25 +166,42 @@ pub fn Matcher.preview(self, scores: Scores) -> Outcome fails UnknownDestination
       }
     }
 
+    invariant every seen, its_score in scores {
+      if not _rest.has(seen) and @has_room_at(seen) { its_score <= top_score }
+    }
+
+    invariant if leader is none {
+      top_score == Int.min_value()
+    } else {
+      any seen, its_score in scores { @has_room_at(seen) and its_score == top_score }
+    }
+
     destination = @by_name.get(name) else fail UnknownDestination { name }
     if not destination.has_room() { continue }
+    top_score = max(top_score, score)
     bid = Bid { name, score, adjusted: i128(score) - @handicap_of(destination) }
     if leader is some(other) and not bid.beats(other) { continue }
     leader = bid
   }
 
   winner = leader else return :unplaced(if scores.is_empty() { :none_eligible } else { :all_full })
-  :placed(Placement { destination: winner.name, score: winner.score })
+  given_up = i128(top_score) - winner.score
+  :placed(Placement { destination: winner.name, score: winner.score, given_up })
 }
 
 // Places an item, which nudges the handicaps.
 pub fn Matcher.assign(edit self, scores: Scores) -> Outcome fails UnknownDestination {
   claim fails == not (old self).knows_all(scores)
   claim if succeeds { (old self).is_right(scores, result) }
+  claim if succeeds and result is :placed(placement) {
+    (old self).is_top_score(scores, placement.score + placement.given_up)
+  }
 
   // The winner gets one more item, and nothing else about any destination changes.
   claim if succeeds and result is :placed(placement) {
-    @placed == old @placed + 1 and @has_one_more(old self, placement.destination)
+    @placed == old @placed + 1
+      and @has_one_more(old self, placement.destination)
+      and @given_up == old @given_up + placement.given_up
   } else {
     identical(self, old self)
   }
@@ -179,6 +210,7 @@ pub fn Matcher.assign(edit self, scores: Scores) -> Outcome fails UnknownDestina
   if outcome is :placed(placement) {
     @by_name[placement.destination].placed += 1
     @placed += 1
+    @given_up += placement.given_up
   }
 
   outcome
@@ -231,6 +263,14 @@ pub spec fn Matcher.is_right(self, scores: Scores, outcome: Outcome) -> Bool {
     :unplaced(:none_eligible) => scores.size == 0
     :unplaced(:all_full) => scores.size > 0 and every name, _ in scores { not @has_room_at(name) }
   }
+}
+
+// Whether `top` is the highest score of an eligible destination with room.
+pub spec fn Matcher.is_top_score(self, scores: Scores, top: Int) -> Bool {
+  (any name, score in scores { @has_room_at(name) and score == top })
+    and every name, score in scores {
+      if @has_room_at(name) { score <= top }
+    }
 }
 
 pub spec fn Matcher.has_one_more(self, before: Matcher, winner: Str) -> Bool {

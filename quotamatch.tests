@@ -114,4 +114,38 @@ test "the most extreme scores, shares and counts are exact" {
 
   expect matcher.handicap("a") == i128(1 << 55) * 0xffff_ffff * 0x7fff_ffff
   expect send(edit matcher, [("a", Int.max_value()), ("b", Int.min_value())]) == "b"
+  expect matcher.given_up == i128(Int.max_value()) - Int.min_value()
+}
+
+test "the score given up is measured from the best destination with room" {
+  var matcher = Matcher.new(
+    [Destination { name: "a" }, Destination { name: "b" }, Destination { name: "full", cap: 0 }],
+    step: 50,
+  )
+
+  scores = Map<Text, Int>.of_pairs([("a", 80), ("b", 60), ("full", 99)])
+  to_a = Outcome.placed(Placement { destination: "a", score: 80, given_up: 0 })
+  to_b = Outcome.placed(Placement { destination: "b", score: 60, given_up: 20 })
+  expect List.filled_by(4, _ => matcher.assign(scores)) == [to_a, to_b, to_a, to_b]
+  expect matcher.given_up == 40
+}
+
+// Returns the most that the scores could add up to, if a had to get exactly `count` of the items.
+fn best_in_hindsight(items: [(Int, Int)], count: Size) -> Int {
+  gains = items.map(((a, b)) => a - b).sorted()
+  items.sum(((_, b)) => b) + gains.last_items(count).sum()
+}
+
+test "balancing costs little more than it would with every item known in advance" {
+  var rng = random.new(each(1..=5)), matcher = equal_shares(["a", "b"]), total = 0
+  items = List.filled_by(10_000, _ => (30 + rng.below(70), rng.below(70)))
+  for (a, b) in items {
+    total += if send(edit matcher, [("a", a), ("b", b)]) == "a" { a } else { b }
+  }
+
+  expect total + matcher.given_up == items.sum(((a, b)) => max(a, b))
+  expect (counts(matcher)[0] - 5_000).abs() <= 30
+
+  // That's a third of a point for each item. Taking turns would lose about twelve.
+  expect best_in_hindsight(items, 5_000) - total <= items.size / 3
 }
