@@ -1,0 +1,76 @@
+// Finds the senders that have more to send than all of their receivers can take.
+//
+// Trying every group of senders would take exponential time. But once as much as possible has been
+// sent, the nodes that the leftovers can still be rerouted to are exactly the ones in a bottleneck.
+
+import graph
+
+// A sender has `amount` to send, and may split it among any of its `receivers`, which are positions
+// in the list of receivers.
+pub data Sender { amount: Size, receivers: List<Int> }
+
+// These senders can reach only these receivers, which can't take all that they have. Both are
+// positions, in rising order.
+pub data Bottleneck { senders: List<Int>, receivers: List<Int> }
+
+// `room` is how much each receiver can take. The result is empty if everything can be sent.
+// Otherwise it has the senders that could be left with something when as much as possible is sent,
+// grouped by the receivers that they compete for.
+pub fn find(senders: [Sender], room: [Size]) -> List<Bottleneck> {
+  // The senders are the first nodes, and the receivers follow them.
+  first_receiver = senders.size
+  is_stuck = stuck_nodes(senders, room)
+  var rivals = graph.UnionFind.new()
+  for node, sender in senders {
+    if not is_stuck[node] { continue }
+    for receiver in sender.receivers { _ = rivals.union(node, first_receiver + receiver) }
+  }
+
+  var groups = Map<Size, Bottleneck>()
+  for node, root in rivals.labels(senders.size + room.size) {
+    if not is_stuck[node] { continue }
+    edit group = groups.get_or_insert(root, Bottleneck { senders: [], receivers: [] })
+    if node < first_receiver {
+      group.senders.push(node)
+    } else {
+      group.receivers.push(node - first_receiver)
+    }
+  }
+
+  groups.values()
+}
+
+// Sends as much as possible, and says for each node whether the leftovers can be rerouted to it.
+fn stuck_nodes(senders: [Sender], room: [Size]) -> List<Bool> {
+  first_receiver = senders.size
+  source = senders.size + room.size
+  sink = source + 1
+  var pipes = Pipes {}
+  for node, sender in senders {
+    pipes.add(source, node, sender.amount)
+
+    // These are too wide to fill, so that a stuck sender's receivers are all stuck too.
+    for receiver in sender.receivers {
+      pipes.add(node, first_receiver + receiver, sender.amount + 1)
+    }
+  }
+
+  for receiver, amount in room { pipes.add(first_receiver + receiver, sink, amount) }
+  network = graph.Network.from_edges(sink + 1, pipes.edges)
+    else panic("the network has at most 2^30 nodes and edges")
+  network.max_flow(source, sink, pipes.capacities).is_source_side
+}
+
+type Pipes { edges: List<(Int, Int)> = [], capacities: List<u32> = [] }
+  where edges.size == capacities.size
+
+// An edge carries at most a u32, so a wider pipe is laid as several edges side by side.
+fn Pipes.add(edit self, from: Int, to: Int, capacity: Int) {
+  var left = capacity
+  while left > 0 {
+    part = u32(min(left, 0xffff_ffff))
+    @edges.push((from, to))
+    @capacities.push(part)
+    left -= part
+  }
+}
