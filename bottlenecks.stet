@@ -7,7 +7,7 @@ import graph
 
 // A sender has `amount` to send, and may split it among any of its `receivers`, which are positions
 // in the list of receivers.
-pub data Sender { amount: Size, receivers: List<Int> }
+pub data Sender { amount: Size, receivers: List<u32> }
 
 // These senders can reach only these receivers, which can't take all that they have. Both are
 // positions, in rising order.
@@ -23,7 +23,9 @@ pub fn find(senders: [Sender], room: [Size]) -> List<Bottleneck> {
   var rivals = graph.UnionFind.new()
   for node, sender in senders {
     if not is_stuck[node] { continue }
-    for receiver in sender.receivers { _ = rivals.union(node, first_receiver + receiver) }
+    for receiver in sender.receivers {
+      _ = rivals.union(node_id(node), node_id(first_receiver + receiver))
+    }
   }
 
   var groups = Map<Size, Bottleneck>()
@@ -38,6 +40,10 @@ pub fn find(senders: [Sender], room: [Size]) -> List<Bottleneck> {
   }
 
   groups.values()
+}
+
+fn node_id(node: Int) -> u32 {
+  u32.of(node) else panic("the network had room for every node")
 }
 
 // Sends as much as possible, and says for each node whether the leftovers can be rerouted to it.

@@ -7,6 +7,8 @@
 
 pub module
 
+import ./reach
+
 must only panic explicitly
 
 // A count is a Size, so starting at half of its range leaves more room than any run could use up.
@@ -48,6 +50,9 @@ pub data Placement {
 pub type Unplaced = none_eligible | all_full
 pub type Outcome = placed(Placement) | unplaced(Unplaced)
 
+pub type OutOfReach = reach.OutOfReach
+pub type Problem = reach.Problem
+
 pub type SetupError =
   | no_destinations
   | duplicate_name(Text)
@@ -81,7 +86,8 @@ pub type Matcher {
   pub readonly placed: Size,
   // The score given up for balance, over all the items that this matcher has placed.
   pub readonly given_up: i128 = 0,
-} where by_name.size > 0
+  arrivals: reach.Tally,
+} where 1 <= by_name.size <= total_share
   // Hard caps are never exceeded.
   claim every _, destination in @by_name {
     if destination.cap is some(cap) { destination.placed <= cap }
@@ -115,7 +121,7 @@ pub fn Matcher.new(destinations: [Destination], step: Step) -> Matcher fails Set
     by_name[name] = destination
   }
 
-  Matcher { by_name, step, total_share, placed }
+  Matcher { by_name, step, total_share, placed, arrivals: reach.Tally.new() }
 }
 
 // The destinations as they stand now, in the order that they were given. They hold all that has
@@ -203,10 +209,15 @@ pub fn Matcher.assign(edit self, scores: Scores) -> Outcome fails UnknownDestina
       and @has_one_more(old self, placement.destination)
       and @given_up == old @given_up + placement.given_up
   } else {
-    identical(self, old self)
+    identical(self, Matcher { ..old self, arrivals: @arrivals })
   }
 
+  claim if fails { identical(self, old self) }
+
   outcome = @preview(scores)
+  @arrivals.add(
+    scores.map((name, _) => u32(@by_name.position(name) else panic("preview checked the names")))
+  )
   if outcome is :placed(placement) {
     @by_name[placement.destination].placed += 1
     @placed += 1
@@ -214,6 +225,15 @@ pub fn Matcher.assign(edit self, scores: Scores) -> Outcome fails UnknownDestina
   }
 
   outcome
+}
+
+// The targets that eligibility has ruled out, for the items that this matcher has seen. Scores and
+// caps play no part. It's empty if those items could have been assigned so that each destination
+// got its share of them, rounded up or down.
+//
+// This solves two flow problems, so call it for a report, and not for each item.
+pub fn Matcher.out_of_reach(self) -> List<OutOfReach> {
+  @arrivals.out_of_reach(@destinations(), @total_share)
 }
 
 type Bid { name: Str, score: Int, adjusted: i128 }

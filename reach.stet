@@ -1,0 +1,106 @@
+// Works out which targets no assignment could have met, from who was eligible for each item.
+
+import ./bottlenecks { Sender }
+import ./quotamatch { Destination }
+
+pub type Problem = too_few_eligible | too_many_exclusive
+
+// Destinations that can't all meet their targets, however the items are assigned.
+pub data OutOfReach {
+  problem: Problem,
+  destinations: List<Text>,
+  // Their targets added up, in items. Each is first rounded in the direction that's easier to meet.
+  target: Size,
+  // The closest that they could get. That's how many items were eligible for any of them if there
+  // were too few, or for nobody else if there were too many.
+  closest: Size,
+}
+
+pub OutOfReach is Shown {
+  fn text(self) -> Text {
+    wanted = "{@destinations.join(" + ")} should get {@target.with_noun("item", "items")}"
+    match @problem {
+      :too_few_eligible => "{wanted}, but can get at most {@closest}"
+      :too_many_exclusive => "{wanted}, but {@closest} can go nowhere else"
+    }
+  }
+}
+
+// How many items have arrived with each set of eligible destinations. A set is a list of the
+// destinations' positions, in rising order.
+pub type Tally { counts: Map<List<u32>, Size>, total: Size }
+
+pub fn Tally.new() -> Tally { Tally { counts: Map(), total: 0 } }
+
+pub fn Tally.add(edit self, take eligible: List<u32>) {
+  // An item that nobody can take is no part of anyone's target.
+  if eligible.is_empty() { return }
+  eligible.sort()
+  @counts.get_or_insert(eligible, 0) += 1
+  @total += 1
+}
+
+// If all the lower targets can be met, and all the upper ones can, then one assignment meets both
+// (the Mendelsohn-Dulmage theorem). So these two searches miss nothing.
+pub fn Tally.out_of_reach(self, destinations: [Destination], total_share: Int) -> List<OutOfReach> {
+  @starved(destinations, @targets(destinations, total_share, :floor))
+    + @flooded(destinations, @targets(destinations, total_share, :ceiling))
+}
+
+fn Tally.targets(
+  self,
+  destinations: [Destination],
+  total_share: Int,
+  rounding: Round,
+) -> List<Size> {
+  destinations.map(destination => {
+    target = @total.mul_div(destination.share, total_share, rounding)
+    if target is some(items) and 0 <= items <= @total {
+      items
+    } else {
+      panic("a share is part of the total")
+    }
+  })
+}
+
+// Each destination asks the sets that it's in for its target.
+fn Tally.starved(self, destinations: [Destination], targets: [Size]) -> List<OutOfReach> {
+  var senders = targets.map(amount => Sender { amount, receivers: [] })
+  for set, eligible in @counts.keys() {
+    set_id = u32.of(set) else panic("there are fewer than 2^32 sets")
+    for position in eligible { item_at(edit senders, position).receivers.push(set_id) }
+  }
+
+  counts = @counts.values()
+  bottlenecks.find(senders, counts).map(group => OutOfReach {
+    problem: :too_few_eligible,
+    destinations: names_at(destinations, group.senders),
+    target: total_at(targets, group.senders),
+    closest: total_at(counts, group.receivers),
+  })
+}
+
+// Each set sends its items to its destinations, which take no more than their targets.
+fn Tally.flooded(self, destinations: [Destination], targets: [Size]) -> List<OutOfReach> {
+  senders = @counts.map((eligible, amount) => Sender { amount, receivers: eligible })
+  counts = @counts.values()
+  bottlenecks.find(senders, targets).map(group => OutOfReach {
+    problem: :too_many_exclusive,
+    destinations: names_at(destinations, group.receivers),
+    target: total_at(targets, group.receivers),
+    closest: total_at(counts, group.senders),
+  })
+}
+
+fn names_at(destinations: [Destination], positions: [Int]) -> List<Text> {
+  positions.map(position => item_at(destinations, position).name)
+}
+
+fn total_at(amounts: [Size], positions: [Int]) -> Size {
+  total = positions.sum(position => i128(item_at(amounts, position)))
+  Size.of(total) else panic("a group's total is at most the number of items")
+}
+
+fn item_at<T>(items: [T], position: Int) -> edit T {
+  items.get(position) else panic("a position comes from the list that it's used in")
+}

@@ -1,0 +1,116 @@
+import ./quotamatch { Matcher }
+
+// Each destination is named by a letter. A batch is the eligible letters and a number of items.
+fn report(shares: [Int], batches: [(Str, Int)]) -> List<OutOfReach> {
+  destinations =
+    List.filled_by(shares.size, at => Destination { name: letter(at), share: shares[at] })
+  var matcher = Matcher.new(destinations, step: 1)
+  for (letters, count) in batches {
+    scores = Map.of(letters.char_list(), name => ("{name}", 0))
+    for _ in 0..count { _ = matcher.assign(scores) }
+  }
+
+  matcher.out_of_reach()
+}
+
+fn letter(position: Int) -> Text { "abcdef"[position..position + 1] }
+
+fn lines(found: [OutOfReach]) -> List<Text> { found.map(each => "{each}") }
+
+test "nothing is out of reach before any item, or because of rounding" {
+  expect report([1, 1, 1], [("abc", each(0..10))]).is_empty()
+  expect report([1, 1, 1], [("a", 1), ("", 50)]).is_empty()
+}
+
+test "a destination that's seldom eligible can't get its share" {
+  expect lines(report([1, 2, 2], [("abc", 10), ("bc", 90)])) == [
+    "a should get 20 items, but can get at most 10",
+    "b + c should get 80 items, but 90 can go nowhere else",
+  ]
+}
+
+test "two destinations that could each meet their target can't both" {
+  found = report([1, 1, 1, 1], [("ab", 15), ("ba", 15), ("cd", 70)])
+  expect found == [
+    OutOfReach { problem: :too_few_eligible, destinations: ["a", "b"], target: 50, closest: 30 },
+    OutOfReach { problem: :too_many_exclusive, destinations: ["c", "d"], target: 50, closest: 70 },
+  ]
+}
+
+test "a target comes back within reach when the items change" {
+  expect report([1, 1], [("a", 10)]).size == 2
+  expect report([1, 1], [("a", 10), ("ab", 10)]).is_empty()
+}
+
+test "eligibility isn't blamed for a cap" {
+  var matcher = Matcher.new([Destination { name: "a", cap: 1 }, Destination { name: "b" }], step: 1)
+  for name in ["a", "b"] {
+    for _ in 0..10 { _ = matcher.assign(Map.of_pairs([(name, 0)])) }
+  }
+
+  expect matcher.placed == 11 and matcher.out_of_reach().is_empty()
+}
+
+// The counts that the destinations could end up with, found by trying every assignment.
+fn possible_counts(size: Size, items: [Text]) -> Set<List<Int>> {
+  var possible = Set.of([List.filled(size, 0)])
+  for eligible in items {
+    var next = Set<List<Int>>()
+    for counts in possible {
+      for at in 0..size {
+        if not eligible.contains(letter(at)) { continue }
+        var more = copy counts
+        more[at] += 1
+        next.add(more)
+      }
+    }
+
+    possible = next
+  }
+
+  possible
+}
+
+type SmallShare = Int where 1 <= it <= 4
+type Subset = Int where 1 <= it <= 15
+type Repeats = Int where 0 <= it <= 4
+
+test "the report agrees with trying every assignment" (
+  shares: [SmallShare; 4],
+  batches: [(Subset, Repeats); 5],
+) {
+  positions: List<Int> = [0, 1, 2, 3]
+  items = batches.flat_map(((subset, repeats)) => {
+    List.filled(repeats, positions.filter(at => ((subset >> at) & 1) == 1).map(letter).join(""))
+  })
+
+  found = report(shares.map(share => Int(share)), items.map(item => (item[..], 1)))
+  possible = possible_counts(4, items).keys()
+  low = positions.map(at => (items.size * shares[at]).floor_div(shares.sum(share => Int(share))))
+  high = positions.map(at => (items.size * shares[at]).ceil_div(shares.sum(share => Int(share))))
+  expect found.is_empty()
+    == possible.any(counts => positions.all(at => low[at] <= counts[at] <= high[at]))
+
+  for group in found {
+    members = positions.filter(at => group.destinations.has(letter(at)))
+    totals = possible.map(counts => members.sum(at => counts[at]))
+    match group.problem {
+      :too_few_eligible => {
+        expect group.closest == totals.max() and group.target == members.sum(at => low[at])
+        expect group.closest < group.target
+      }
+      :too_many_exclusive => {
+        expect group.closest == totals.min() and group.target == members.sum(at => high[at])
+        expect group.closest > group.target
+      }
+    }
+  }
+
+  // No group is left out: together they account for all that the best assignment misses by.
+  starved = found.filter(group => group.problem == :too_few_eligible)
+  flooded = found.filter(group => group.problem == :too_many_exclusive)
+  expect starved.sum(group => group.target - group.closest)
+    == possible.map(counts => positions.sum(at => max(low[at] - counts[at], 0))).min()
+  expect flooded.sum(group => group.closest - group.target)
+    == possible.map(counts => positions.sum(at => max(counts[at] - high[at], 0))).min()
+}
