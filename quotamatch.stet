@@ -7,6 +7,8 @@
 
 pub module
 
+part proofs/lead
+
 import ./reach
 
 must only panic explicitly
@@ -283,6 +285,16 @@ pub spec fn Matcher.is_right(self, scores: Scores, outcome: Outcome) -> Bool {
     :unplaced(:none_eligible) => scores.size == 0
     :unplaced(:all_full) => scores.size > 0 and every name, _ in scores { not @has_room_at(name) }
   }
+}
+
+// Whether `name` is ahead of `rival` by no more than a lead of `points` pays for. With equal
+// shares, that's points ÷ step items. Otherwise each count is first multiplied by average share ÷
+// share.
+pub spec fn Matcher.is_within_lead(self, name: Str, rival: Str, points: Int) -> Bool {
+  a = @by_name.get(name) else return false
+  b = @by_name.get(rival) else return false
+  (a.placed * b.share - b.placed * a.share) * @total_share * @step
+    < (points + 1) * @by_name.size * a.share * b.share
 }
 
 // Whether `top` is the highest score of an eligible destination with room.

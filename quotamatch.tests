@@ -149,3 +149,38 @@ test "balancing costs little more than it would with every item known in advance
   // That's a third of a point for each item. Taking turns would lose about twelve.
   expect best_in_hindsight(items, 5_000) - total <= items.size / 3
 }
+
+type Points = Int where -20 <= it <= 20
+type SmallShare = Int where 1 <= it <= 5
+type SmallCount = Int where 0 <= it <= 5
+
+const three_names: List<Text> = ["c", "a", "b"]
+
+fn three_destinations(settings: [(SmallShare, SmallCount?); 3]) -> List<Destination> {
+  List.filled_by(3, at => {
+    (share, cap) = settings[at]
+    Destination { name: three_names[at], share, cap: cap.map(items => Size(items)) }
+  })
+}
+
+fn scores_of(item: [Points?; 3], shift: Int = 0) -> Scores {
+  var scores = Scores()
+  for at, points in item {
+    if points is some(score) { scores[three_names[at]] = score + shift }
+  }
+
+  scores
+}
+
+test "shifting each item's scores, even to the ends of Int, changes nothing that's learned" (
+  settings: [(SmallShare, SmallCount?); 3],
+  items: List<[Points?; 3]>,
+) {
+  var plain = Matcher.new(three_destinations(settings), step: 3), shifted = copy plain
+  shifts = [Int.max_value() - 20, -7, Int.min_value() + 20]
+  for at, item in items {
+    _ = plain.assign(scores_of(item))
+    _ = shifted.assign(scores_of(item, shifts[at % 3]))
+    expect shifted == plain
+  }
+}
