@@ -52,6 +52,15 @@ pub data Placement {
 pub type Unplaced = none_eligible | all_full
 pub type Outcome = placed(Placement) | unplaced(Unplaced)
 
+pub data Standing {
+  name: Text,
+  placed: Size,
+  // Its share of the items that have been placed. The difference is its surplus or shortfall.
+  target: F64,
+  handicap: i128,
+  has_room: Bool,
+}
+
 pub type OutOfReach = reach.OutOfReach
 pub type Problem = reach.Problem
 
@@ -129,6 +138,17 @@ pub fn Matcher.new(destinations: [Destination], step: Step) -> Matcher fails Set
 // The destinations as they stand now, in the order that they were given. They hold all that has
 // been learned, so a new matcher that's made from them makes the same choices.
 pub fn Matcher.destinations(self) -> List<Destination> { @by_name.values() }
+
+// How each destination is doing against its target, in the order that they were given.
+pub fn Matcher.standings(self) -> List<Standing> {
+  @by_name.map((name, destination) => Standing {
+    name,
+    placed: destination.placed,
+    target: F64(@placed) * F64(destination.share) / F64(@total_share),
+    handicap: @handicap_of(destination),
+    has_room: destination.has_room(),
+  })
+}
 
 // The points that will be subtracted from this destination's next score, or none if there's no such
 // destination. It's negative while the destination is short of its target.

@@ -184,3 +184,56 @@ test "shifting each item's scores, even to the ends of Int, changes nothing that
     expect shifted == plain
   }
 }
+
+test "the standings set each destination beside its target" {
+  matcher = Matcher.new(
+    [Destination { name: "b", share: 3, placed: 4 }, Destination { name: "a", cap: 6, placed: 6 }],
+    step: 10,
+  )
+
+  // The surplus of 3.5 items is scaled by the average share, which is 2, over each one's own.
+  expect matcher.standings() == [
+    Standing { name: "b", placed: 4, target: 7.5, handicap: -24, has_room: true },
+    Standing { name: "a", placed: 6, target: 2.5, handicap: 70, has_room: false },
+  ]
+}
+
+test "a matcher that's rebuilt from its destinations carries on as if it had never stopped" (
+  settings: [(SmallShare, SmallCount?); 3],
+  items: List<[Points?; 3]>,
+) {
+  var matcher = Matcher.new(three_destinations(settings), step: 3), rebuilt = copy matcher
+  for item in items {
+    rebuilt = Matcher.new(rebuilt.destinations(), step: 3)
+    expect rebuilt.assign(scores_of(item)) == matcher.assign(scores_of(item))
+    expect rebuilt.standings() == matcher.standings()
+  }
+}
+
+test "a destination that was away is favored until it has caught up" {
+  var matcher = equal_shares(["a", "b"])
+  for _ in 0..100 { _ = send(edit matcher, [("a", 0)]) }
+  for _ in 0..100 { expect send(edit matcher, [("a", 0), ("b", 0)]) == "b" }
+  for _ in 0..100 { _ = send(edit matcher, [("a", 0), ("b", 0)]) }
+  expect counts(matcher) == [150, 150]
+}
+
+test "twenty uneven destinations get their shares, when each is eligible only half the time" {
+  var rng = random.new(each(1..=3))
+  var matcher =
+    Matcher.new(List.filled_by(20, at => Destination { name: "{at}", share: at + 1 }), step: 1)
+  for _ in 0..20_000 {
+    var scores = Scores()
+    for at in 0..20 {
+      // The smaller the share, the better the scores.
+      if rng.chance(0.5) { scores["{at}"] = rng.below(60) + 40 - 2 * at }
+    }
+
+    _ = matcher.assign(scores)
+  }
+
+  expect matcher.out_of_reach().is_empty()
+  for standing in matcher.standings() {
+    expect (F64(standing.placed) - standing.target).abs() <= 0.05 * standing.target
+  }
+}
