@@ -20,8 +20,8 @@ pub OutOfReach is Shown {
   fn text(self) -> Text {
     wanted = "{@destinations.join(" + ")} should get {@target.with_noun("item", "items")}"
     match @problem {
-      :too_few_eligible => "{wanted}, but can get at most {@closest}"
-      :too_many_exclusive => "{wanted}, but {@closest} can go nowhere else"
+      :too_few_eligible => "{wanted}, but can get at most {@closest.with_commas()}"
+      :too_many_exclusive => "{wanted}, but {@closest.with_commas()} can go nowhere else"
     }
   }
 }

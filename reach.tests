@@ -114,3 +114,10 @@ test "the report agrees with trying every assignment" (
   expect flooded.sum(group => group.closest - group.target)
     == possible.map(counts => positions.sum(at => max(counts[at] - high[at], 0))).min()
 }
+
+test "both numbers in a line are written the same way" {
+  expect lines(report([1, 1], [("a", 3_000), ("b", 1_000)])) == [
+    "b should get 2,000 items, but can get at most 1,000",
+    "a should get 2,000 items, but 3,000 can go nowhere else",
+  ]
+}
