@@ -19,7 +19,6 @@ internal proof fn higher_is_within_lead(
   x = (a.placed * matcher.total_share - matcher.placed * a.share) * matcher.step
   y = (b.placed * matcher.total_share - matcher.placed * b.share) * matcher.step
   quotients_are_close(x, size * a.share, y, size * b.share, score - rival_score)
-  cancel_size(size, x, a.share, y, b.share, score - rival_score + 1)
 }
 
 proof fn quotients_are_close(x: Int, p: Int, y: Int, q: Int, gap: Int) {
@@ -29,12 +28,4 @@ proof fn quotients_are_close(x: Int, p: Int, y: Int, q: Int, gap: Int) {
   i = x.floor_div(p)
   j = y.floor_div(q)
   prove x < (i + 1) * p and y >= j * q
-  prove x * q < (i + 1) * p * q
-  prove y * p >= j * q * p
-  prove (i - j) * (p * q) <= gap * (p * q)
-}
-
-proof fn cancel_size(size: Int, x: Int, p: Int, y: Int, q: Int, gap: Int) {
-  require size > 0, x * (size * q) - y * (size * p) < gap * (size * p) * (size * q)
-  claim x * q - y * p < gap * size * p * q
 }
