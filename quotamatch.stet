@@ -104,6 +104,9 @@ pub type Matcher {
     if destination.cap is some(cap) { destination.placed <= cap }
   }
 
+  // A name in an item's scores means the destination that was given with that name.
+  claim every name, destination in @by_name { destination.name == name }
+
   // The totals agree with the destinations, so no item is lost or counted twice.
   claim @placed == @by_name.values().sum(destination => destination.placed)
   claim @total_share == @by_name.values().sum(destination => destination.share)
@@ -116,7 +119,7 @@ pub type Matcher {
 pub fn Matcher.new(destinations: [Destination], step: Step) -> Matcher fails SetupError {
   // The caps, shares and counts are the ones that were given.
   claim if succeeds {
-    result.destinations() == destinations and result.step == step
+    result.destinations() == destinations and result.step == step and result.given_up == 0
   }
 
   if destinations.is_empty() { fail :no_destinations }
