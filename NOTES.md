@@ -17,3 +17,12 @@
 6. The score reported as given up is what the item really lost to balancing.
 7. A target is reported as out of reach only if no assignment could have met it, and if nothing is
    reported, some assignment could have met them all.
+
+## Other rules
+- A share can't be zero. To pause a destination, leave it out of the scores, or set its cap to its
+  count.
+- Items that one destination can't take are spread over the others in proportion to their shares.
+- An unplaced item moves no handicap, and isn't kept to be tried again.
+- The report on what's out of reach counts an item whose eligible destinations were all full, but
+  not one that had none. So its targets can be higher than those in the standings.
+- Names are compared exactly, so "Ana" and "ana" are two destinations.

@@ -1,3 +1,108 @@
 # quotamatch
-Sends each item to its best-scoring destination, after a learned handicap that gives the
-destinations their target shares.
+Sending each lead, ticket or record to its best-scoring destination usually swamps a few favorites.
+This package learns a handicap for each destination, so that sending every item to its best
+*adjusted* match also gives the destinations their target shares.
+
+Add it with `stet add DIR local/quotamatch`, where DIR is this folder.
+
+```stet
+import local/quotamatch { Destination, Matcher }
+
+fn main() {
+  team = [Destination { name: "Ana", share: 50 }, Destination { name: "Ben", share: 50, cap: 100 }]
+  var matcher = Matcher.new(team, step: 10)
+
+  for _ in 0..4 {
+    // Give a score for each destination that's eligible, and leave out the others.
+    match matcher.assign(Map.of_pairs([("Ana", 80), ("Ben", 65)])) {
+      :placed(to) => Console.print("{to.destination}, giving up {to.given_up}")
+      :unplaced(reason) => Console.print("unplaced: {reason.name}")
+    }
+  }
+
+  for group in matcher.out_of_reach() { Console.print("out of reach: {group}") }
+}
+```
+```text
+Ana, giving up 0
+Ana, giving up 0
+Ben, giving up 15
+Ana, giving up 0
+```
+demo/main.stet is a longer example, with a cap that fills and a target that's out of reach.
+
+| Call | What it does |
+|-|-|
+| `Matcher.new(destinations, step)` | Fails if there are no destinations, two have one name, one is already over its cap, or a total is over the limits below. |
+| `assign(scores)` | Places an item, and returns its destination, its score and the score given up. Or it says that the item is unplaced, as `:none_eligible` or `:all_full`. It fails if a name is unknown. |
+| `preview(scores)` | Returns what `assign` would, and changes nothing. |
+| `standings()` | Each destination's count, target and handicap, and whether it has room. |
+| `handicap(name)` | The points that will be subtracted from that destination's next score. |
+| `out_of_reach()` | The targets that eligibility has ruled out. |
+| `destinations()` | The destinations with their counts, to carry on from later. |
+| `placed`, `given_up` | Running totals of the items placed and the score given up. |
+
+## How it balances
+A destination's *surplus* is the items that it has, less its share of all that have been placed.
+
+    handicap = step × surplus × average share ÷ its share, rounded down
+
+So a favorite's handicap rises until it wins just often enough. A tie in adjusted score goes to the
+higher score, and then to the name that sorts first.
+
+**Start with a step of about a hundredth of the range of your scores,** such as 1 for scores from 0
+to 100. Multiply coarser scores, such as one to five stars, by 25 first. With equal shares, a
+favorite that leads by 30 points stays about 30 ÷ step items ahead, however many arrive. So a larger
+step keeps closer to the targets, which matters if there are few items, and gives up more score.
+
+The score *given up* is how much higher the best eligible destination with room scored. A better one
+that was full doesn't count, since the cap cost that score and balance didn't.
+
+## Targets that are out of reach
+`out_of_reach()` looks at who was eligible for each item so far, and returns the groups that no
+assignment could have served, whatever the scores and caps.
+- `:too_few_eligible`, as in "Ana + Ben should get 50 items, but can get at most 30". Two people who
+  depend on the same few items are reported, even if either could meet their target alone.
+- `:too_many_exclusive`, as in "Cy should get 50 items, but 70 can go nowhere else".
+
+One cause often shows as both. A miss that's only rounding isn't reported, and nor is one that a cap
+causes, which `standings()` shows.
+
+## Carrying on, and changing the destinations
+All that's learned is in each destination's `placed` count. Save `matcher.destinations()` and pass
+it to `Matcher.new` to carry on, with other shares, caps or destinations if you like. The new
+matcher's `given_up` and `out_of_reach()` start afresh.
+
+Shortfalls are never forgotten, so a destination that's new or was long ineligible wins nearly all
+that it can until it has caught up. To avoid that, start it with `placed` at its target.
+
+## Size and limits
+A score can be any Int. The step, and the total of the shares, can be from 1 to 2^32 - 1, and the
+starting counts can add up to 2^55. Those limits keep the arithmetic exact.
+
+A matcher keeps a count for each different set of eligible destinations that it has seen. If the
+sets seldom repeat, that grows with the items, so rebuild a long-lived matcher now and then. In
+bench/main.stet, a million items each have their own set of 10 out of 1,000 destinations. Placing
+them takes about a second and 100 MB, and `out_of_reach()` then takes 3 seconds and 800 MB more.
+
+## What's proved
+- An item goes to the eligible destination with room that has the highest adjusted score, and is
+  unplaced only if there's none. It's refused only if it names an unknown destination.
+- No destination ever has more than its cap.
+- Adding the same whole number to all of an item's scores changes neither where it goes nor the
+  score given up. Nor does listing the scores in another order.
+- A placed item adds one to its destination's count and no other. An unplaced item changes no count
+  of a destination, and a refused one changes nothing.
+- The score given up is as described above, and `given_up` is its total.
+- A favorite never gets an item that a rival could take, once it's further ahead of that rival than
+  its lead in score pays for. With equal shares, that's lead ÷ step items.
+
+## What's only tested
+- `out_of_reach()`, against trying every assignment of up to 20 items to four destinations.
+- That shares come close to their targets on random streams, and that with two destinations the
+  total score is close to the best in hindsight.
+- `standings()`, which settings `Matcher.new` accepts, and that a rebuilt matcher makes the same
+  choices.
+
+Positions and totals inside `out_of_reach()` are checked as it runs, and it panics if the sets that
+it has seen have more than about 2^30 members in all.
