@@ -117,6 +117,10 @@ pub type Matcher {
 // A step of about a hundredth of the range of the scores suits most uses. A larger one keeps closer
 // to the targets, and gives up more score.
 pub fn Matcher.new(destinations: [Destination], step: Step) -> Matcher fails SetupError {
+  // Every valid setup is accepted, and a refusal names a fault that the setup really has.
+  claim succeeds == is_valid_setup(destinations)
+  claim if fails SetupError(error) { has_fault(destinations, error) }
+
   // The caps, shares and counts are the ones that were given.
   claim if succeeds {
     result.destinations() == destinations and result.step == step and result.given_up == 0
@@ -272,6 +276,27 @@ fn Bid.beats(self, other: Bid) -> Bool {
 }
 
 // The claims above are written in terms of these definitions, which are never compiled.
+
+// The limits are written out as the README gives them, so that a slip in a constant is caught.
+pub spec fn is_valid_setup(destinations: [Destination]) -> Bool {
+  destinations.size > 0
+    and destinations.all_distinct(each => each.name)
+    and (every each in destinations { not each.is_over_cap() })
+    and destinations.sum(each => each.share) < 1 << 32
+    and destinations.sum(each => each.placed) <= 1 << 55
+}
+
+pub spec fn has_fault(destinations: [Destination], error: SetupError) -> Bool {
+  match error {
+    :no_destinations => destinations.size == 0
+    :duplicate_name(name) => destinations.count(each => each.name == name) >= 2
+    :over_cap(name) => any each in destinations { each.name == name and each.is_over_cap() }
+    :shares_too_large => destinations.sum(each => each.share) >= 1 << 32
+    :counts_too_large => destinations.sum(each => each.placed) > 1 << 55
+  }
+}
+
+pub spec fn Destination.is_over_cap(self) -> Bool { @cap is some(cap) and @placed > cap }
 
 pub spec fn Matcher.knows_all(self, scores: Scores) -> Bool {
   every name, _ in scores { @by_name.has(name) }

@@ -61,6 +61,64 @@ test "destinations that make no sense are refused" {
   expect Matcher.new([Destination { ..a, placed: 1 << 56 }], step: 1) fails :counts_too_large
 }
 
+test "the shares can add up to 2^32 - 1, and no more" {
+  most = (1 << 32) - 1
+  expect Matcher.new([Destination { name: "a", share: most }], step: 1) succeeds
+
+  a = Destination { name: "a", share: each(1, 1 << 31, most - 1) }
+  expect Matcher.new([a, Destination { name: "b", share: most - a.share }], step: 1) succeeds
+  expect Matcher.new(
+    [a, Destination { name: "b", share: most - a.share + 1 }],
+    step: 1,
+  ) fails :shares_too_large
+}
+
+test "the starting counts can add up to 2^55, and no more" {
+  most = 1 << 55
+  a = Destination { name: "a", placed: each(0, 1, 1 << 54, most) }
+  var matcher = Matcher.new([a, Destination { name: "b", placed: most - a.placed }], step: 1)
+  expect Matcher.new(
+    [a, Destination { name: "b", placed: most - a.placed + 1 }],
+    step: 1,
+  ) fails :counts_too_large
+
+  // The limit is only on where a matcher starts.
+  expect send(edit matcher, [("b", 0)]) == "b" and matcher.placed == most + 1
+}
+
+test "a destination can start at its cap, and no higher" {
+  cap: Size = each(0, 1, 1_000)
+  var matcher = Matcher.new([Destination { name: "a", cap, placed: cap }], step: 1)
+  expect send(edit matcher, [("a", 0)]) == "all_full"
+  expect Matcher.new([Destination { name: "a", cap, placed: cap + 1 }], step: 1) fails :over_cap(
+    "a"
+  )
+}
+
+test "a share or a step can be from 1 to 2^32 - 1" {
+  for number in [1, (1 << 32) - 1] {
+    expect Share.of(number) == number and Step.of(number) == number
+  }
+
+  for number in [-1, 0, 1 << 32] { expect Share.of(number) is none and Step.of(number) is none }
+}
+
+test "names that differ only in case are two destinations" {
+  var matcher = equal_shares(["Ana", "ana"])
+  expect send(edit matcher, [("ana", 0)]) == "ana" and counts(matcher) == [0, 1]
+  expect send(edit matcher, [("ANA", 0)]) fails UnknownDestination { name: "ANA" }
+}
+
+test "a refusal says what's wrong" {
+  expect "{SetupError.no_destinations}" == "there has to be at least one destination"
+  expect "{SetupError.duplicate_name("a")}" == "two destinations are named a"
+  expect "{SetupError.over_cap("a")}" == "a already has more items than its cap"
+  expect "{SetupError.shares_too_large}" == "the shares add up to more than 4294967295"
+  expect "{SetupError.counts_too_large}"
+    == "the destinations already have more than 36028797018963968 items"
+  expect "{UnknownDestination { name: "z" }}" == "no destination is named z"
+}
+
 test "a favorite wins until its handicap outweighs its lead" {
   var matcher = equal_shares(["a", "b"], step: 10)
   sent = List.filled_by(6, _ => send(edit matcher, [("a", 80), ("b", 60)]))
