@@ -126,6 +126,11 @@ pub fn Matcher.new(destinations: [Destination], step: Step) -> Matcher fails Set
     result.destinations() == destinations and result.step == step and result.given_up == 0
   }
 
+  // Counts that are carried over are no part of the report on what's out of reach.
+  claim if succeeds {
+    result.items_seen() == 0 and every group: List<Text> { result.items_eligible_for(group) == 0 }
+  }
+
   if destinations.is_empty() { fail :no_destinations }
 
   var by_name = Map<Text, Destination>(), total_share = 0, placed: Size = 0
@@ -242,6 +247,23 @@ pub fn Matcher.assign(edit self, scores: Scores) -> Outcome fails UnknownDestina
   }
 
   claim if fails { identical(self, old self) }
+
+  // The item is tallied once, for just the destinations that were eligible, whether or not they had
+  // room. `out_of_reach` rests on this.
+  claim if succeeds {
+    @items_seen() == (old self).items_seen() + (if scores.size > 0 { 1 } else { 0 })
+  }
+
+  claim if succeeds {
+    every group: List<Text> {
+      @items_eligible_for(group)
+        == (old self).items_eligible_for(group)
+          + (if is_eligible_for(scores, group) { 1 } else { 0 })
+    }
+  }
+
+  // The destinations stay in the order that they were given.
+  claim @by_name.keys() == (old @by_name).keys()
 
   outcome = @preview(scores)
   @arrivals.add(
@@ -364,4 +386,16 @@ pub spec fn Matcher.has_one_more(self, before: Matcher, winner: Str) -> Bool {
         and now.cap == was.cap
         and now.placed == was.placed + (if name == winner { 1 } else { 0 })
     }
+}
+
+// How many items have arrived that had an eligible destination.
+pub spec fn Matcher.items_seen(self) -> Int { @arrivals.total }
+
+// How many of them were eligible for at least one of the group.
+pub spec fn Matcher.items_eligible_for(self, group: [Text]) -> Int {
+  @arrivals.eligible_for(@by_name.keys(), group)
+}
+
+pub spec fn is_eligible_for(scores: Scores, group: [Text]) -> Bool {
+  any name, _ in scores { group.has(name) }
 }

@@ -28,11 +28,19 @@ pub OutOfReach is Shown {
 
 // How many items have arrived with each set of eligible destinations. A set is a list of the
 // destinations' positions, in rising order.
-pub type Tally { counts: Map<List<u32>, Size>, total: Size }
+pub type Tally { counts: Map<List<u32>, Size>, pub readonly total: Size }
+  claim @total == @counts.values().sum()
 
 pub fn Tally.new() -> Tally { Tally { counts: Map(), total: 0 } }
 
 pub fn Tally.add(edit self, take eligible: List<u32>) {
+  claim @total == old @total + (if (old eligible).is_empty() { 0 } else { 1 })
+  claim every names: List<Text>, group: List<Text> {
+    @eligible_for(names, group)
+      == (old self).eligible_for(names, group)
+        + (if touches(old eligible, names, group) { 1 } else { 0 })
+  }
+
   // An item that nobody can take is no part of anyone's target.
   if eligible.is_empty() { return }
   eligible.sort()
@@ -103,4 +111,17 @@ fn total_at(amounts: [Size], positions: [Int]) -> Size {
 
 fn item_at<T>(items: [T], position: Int) -> edit T {
   items.get(position) else panic("a position comes from the list that it's used in")
+}
+
+// The claims above are written in terms of these definitions, which are never compiled. `names` has
+// the name of the destination at each position, and a `group` is some of those names.
+
+// How many items were eligible for at least one of the group. Knowing that for every group is the
+// same as knowing how many items came with each set.
+pub spec fn Tally.eligible_for(self, names: [Text], group: [Text]) -> Int {
+  @counts.entry_list().sum(entry => if touches(entry.key, names, group) { entry.value } else { 0 })
+}
+
+pub spec fn touches(set: [u32], names: [Text], group: [Text]) -> Bool {
+  any position in set { position < names.size and group.has(names[position]) }
 }

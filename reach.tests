@@ -1,4 +1,5 @@
-import ./quotamatch { Matcher }
+import arrays
+import ./quotamatch { Matcher, Scores, UnknownDestination }
 
 // Each destination is named by a letter. A batch is the eligible letters and a number of items.
 fn report(shares: [Int], batches: [(Str, Int)]) -> List<OutOfReach> {
@@ -75,16 +76,14 @@ type SmallShare = Int where 1 <= it <= 4
 type Subset = Int where 1 <= it <= 15
 type Repeats = Int where 0 <= it <= 4
 
-test "the report agrees with trying every assignment" (
-  shares: [SmallShare; 4],
-  batches: [(Subset, Repeats); 5],
-) {
-  positions: List<Int> = [0, 1, 2, 3]
-  items = batches.flat_map(((subset, repeats)) => {
-    List.filled(repeats, positions.filter(at => ((subset >> at) & 1) == 1).map(letter).join(""))
-  })
+const positions: List<Int> = [0, 1, 2, 3]
 
-  found = report(shares.map(share => Int(share)), items.map(item => (item[..], 1)))
+fn letters_of(subset: Int) -> Text {
+  positions.filter(at => ((subset >> at) & 1) == 1).map(letter).join("")
+}
+
+// Each of the items is the letters that were eligible for it.
+fn check_against_every_assignment(found: [OutOfReach], shares: [SmallShare; 4], items: [Text]) {
   possible = possible_counts(4, items).keys()
   low = positions.map(at => (items.size * shares[at]).floor_div(shares.sum(share => Int(share))))
   high = positions.map(at => (items.size * shares[at]).ceil_div(shares.sum(share => Int(share))))
@@ -113,6 +112,109 @@ test "the report agrees with trying every assignment" (
     == possible.map(counts => positions.sum(at => max(low[at] - counts[at], 0))).min()
   expect flooded.sum(group => group.closest - group.target)
     == possible.map(counts => positions.sum(at => max(counts[at] - high[at], 0))).min()
+}
+
+test "the report agrees with trying every assignment" (
+  shares: [SmallShare; 4],
+  batches: [(Subset, Repeats); 5],
+) {
+  items = batches.flat_map(((subset, repeats)) => List.filled(repeats, letters_of(subset)))
+  found = report(shares.map(share => Int(share)), items.map(item => (item[..], 1)))
+  check_against_every_assignment(found, shares, items)
+}
+
+type SmallCount = Int where 0 <= it <= 3
+
+// `room` is how far the cap is above the count that's carried over.
+data Start { share: SmallShare, carried_over: SmallCount, room: SmallCount? }
+
+// What else happens before each item of a batch.
+type Extra = nothing | preview | refused_item | empty_item | report
+
+data Batch {
+  subset: Subset,
+  repeats: Repeats,
+  favorite: SmallCount,
+  is_reversed: Bool,
+  extra: Extra,
+}
+
+fn matcher_from(starts: [Start; 4]) -> Matcher {
+  destinations = positions.map(at => {
+    start = starts[at]
+    cap = start.room.map(room => Size(start.carried_over + room))
+    Destination { name: letter(at), share: start.share, cap, placed: start.carried_over }
+  })
+
+  Matcher.new(destinations, step: 1)
+}
+
+fn Batch.scores(self) -> Scores {
+  var names = letters_of(@subset).char_list().map(name => "{name}")
+  if @is_reversed { names.reverse() }
+  Map.of(names, name => (name, if name == letter(@favorite) { 9 } else { 0 }))
+}
+
+test "caps, carried-over counts, scores and refused items don't disturb the report" (
+  starts: [Start; 4],
+  batches: [Batch; 5],
+) {
+  var matcher = matcher_from(starts), items = List<Text>()
+  for batch in batches {
+    for _ in 0..batch.repeats {
+      match batch.extra {
+        :nothing => {}
+        :preview => _ = matcher.preview(batch.scores())
+        :refused_item => {
+          var scores = batch.scores()
+          scores["z"] = 0
+          expect matcher.assign(scores) fails UnknownDestination { name: "z" }
+        }
+        :empty_item => expect matcher.assign(Scores()) == :unplaced(:none_eligible)
+        :report => _ = matcher.out_of_reach()
+      }
+
+      _ = matcher.assign(batch.scores())
+      items.push(letters_of(batch.subset))
+    }
+  }
+
+  shares = arrays.map(starts, start => start.share)
+  check_against_every_assignment(matcher.out_of_reach(), shares, items)
+}
+
+test "an item whose destinations were all full is in the report, though it isn't in the standings" {
+  var matcher = Matcher.new([Destination { name: "a", cap: 0 }, Destination { name: "b" }], step: 1)
+  for _ in 0..10 {
+    expect matcher.assign(Map.of_pairs([("a", 0)])) == :unplaced(:all_full)
+  }
+
+  expect matcher.standings().all(standing => standing.target == 0.0)
+  expect lines(matcher.out_of_reach()) == [
+    "b should get 5 items, but can get at most 0",
+    "a should get 5 items, but 10 can go nowhere else",
+  ]
+}
+
+test "a rebuilt matcher reports only on the items that it has seen itself" {
+  var matcher = Matcher.new([Destination { name: "a" }, Destination { name: "b" }], step: 1)
+  for _ in 0..10 { _ = matcher.assign(Map.of_pairs([("a", 0)])) }
+  matcher = Matcher.new(matcher.destinations(), step: 1)
+  expect matcher.out_of_reach().is_empty()
+
+  // These even up the counts, but by themselves they couldn't have been shared.
+  for _ in 0..10 { _ = matcher.assign(Map.of_pairs([("b", 0)])) }
+  expect matcher.standings().all(standing => F64(standing.placed) == standing.target)
+  expect lines(matcher.out_of_reach()) == [
+    "a should get 5 items, but can get at most 0",
+    "b should get 5 items, but 10 can go nowhere else",
+  ]
+}
+
+test "a set of destinations is stored once, however the scores are listed" {
+  var tally = Tally.new()
+  for eligible in [[u32(2), 0, 1], [0, 1, 2], [1, 2, 0]] { tally.add(copy eligible[..]) }
+  expect tally.counts.size == 1 and tally.total == 3
 }
 
 test "both numbers in a line are written the same way" {
