@@ -1,5 +1,7 @@
 // Laws about several calls. This file is only here for its proofs, and users can't import it.
-import ./quotamatch { Matcher, Outcome, Scores, higher_is_within_lead }
+import ./quotamatch {
+  Matcher, Outcome, Scores, higher_is_within_lead, is_rivaled, one_more_stays_close,
+}
 
 // Adding the same whole number to all of an item's scores changes neither where it goes nor the
 // score given up. The two items may list their destinations in different orders.
@@ -45,4 +47,34 @@ pub fn favorite_is_not_swamped(edit matcher: Matcher, scores: Scores, rival: Str
   }
 
   outcome
+}
+
+// The same holds over a stream of any length, with other destinations, unplaced items and refused
+// ones mixed in. If the rival is eligible whenever the favorite is, scores at most `lead` less, and
+// still has room at the end, then the favorite ends at most one item past what that lead pays for,
+// or else no further ahead than it began.
+pub fn favorite_stays_close(
+  edit matcher: Matcher,
+  items: [Scores],
+  favorite: Str,
+  rival: Str,
+  lead: i128,
+) {
+  proved require matcher.knows(favorite), matcher.knows(rival)
+  proved require every scores in items { is_rivaled(scores, favorite, rival, lead) }
+  spec limit =
+    max((old matcher).ahead(favorite, rival), (old matcher).most_ahead(favorite, rival, lead))
+  claim if matcher.has_room_at(rival) { matcher.ahead(favorite, rival) <= limit }
+
+  for scores in items {
+    invariant matcher.knows(favorite), matcher.knows(rival)
+    invariant matcher.most_ahead(favorite, rival, lead) <= limit
+    invariant if matcher.has_room_at(rival) { matcher.ahead(favorite, rival) <= limit }
+
+    spec before = matcher
+    outcome = matcher.assign(scores) catch _ { continue }
+    if outcome is :placed(winner) {
+      proof one_more_stays_close(before, matcher, scores, winner, favorite, rival, lead)
+    }
+  }
 }

@@ -320,6 +320,8 @@ pub spec fn has_fault(destinations: [Destination], error: SetupError) -> Bool {
 
 pub spec fn Destination.is_over_cap(self) -> Bool { @cap is some(cap) and @placed > cap }
 
+pub spec fn Matcher.knows(self, name: Str) -> Bool { @by_name.has(name) }
+
 pub spec fn Matcher.knows_all(self, scores: Scores) -> Bool {
   every name, _ in scores { @by_name.has(name) }
 }
@@ -365,6 +367,27 @@ pub spec fn Matcher.is_within_lead(self, name: Str, rival: Str, points: Int) -> 
   b = @by_name.get(rival) else return false
   (a.placed * b.share - b.placed * a.share) * @total_share * @step
     < (points + 1) * @by_name.size * a.share * b.share
+}
+
+// How far `name` is ahead of `rival`, with each one's count weighted by the other's share.
+pub spec fn Matcher.ahead(self, name: Str, rival: Str) -> Int {
+  a = @by_name.get(name) else return 0
+  b = @by_name.get(rival) else return 0
+  a.placed * b.share - b.placed * a.share
+}
+
+// The furthest ahead that a lead of `points` can put `name`. That's one item past the last position
+// that's within that lead.
+pub spec fn Matcher.most_ahead(self, name: Str, rival: Str, points: Int) -> Int {
+  a = @by_name.get(name) else return 0
+  b = @by_name.get(rival) else return 0
+  b.share + ((points + 1) * @by_name.size * a.share * b.share - 1).floor_div(@total_share * @step)
+}
+
+// Whether the rival could take this item if the favorite could, and for at most `lead` less.
+pub spec fn is_rivaled(scores: Scores, favorite: Str, rival: Str, lead: Int) -> Bool {
+  score = scores.get(favorite) else return true
+  scores.get(rival) is some(rival_score) and score - rival_score <= lead
 }
 
 // Whether `top` is the highest score of an eligible destination with room.

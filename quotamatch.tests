@@ -129,6 +129,19 @@ test "a favorite wins until its handicap outweighs its lead" {
   expect matcher.handicap("z") is none
 }
 
+test "a favorite gets exactly as far ahead as the proved limit, and no further" {
+  lead = each(0, 1, 29, 30, 31)
+  step = each(1, 7, 30)
+  var matcher = equal_shares(["a", "b", "c"], step), furthest = 0
+  for at in 0..200 {
+    _ = send(edit matcher, [("a", lead), ("b", 0)])
+    if at % 3 == 0 { _ = send(edit matcher, [("c", 0)]) }
+    furthest = max(furthest, counts(matcher)[0] - counts(matcher)[1])
+  }
+
+  expect furthest == lead / step + 1
+}
+
 test "the destinations get their shares, though the smallest is the favorite" {
   var rng = random.new(1)
   var matcher = Matcher.new(

@@ -21,6 +21,72 @@ internal proof fn higher_is_within_lead(
   quotients_are_close(x, size * a.share, y, size * b.share, score - rival_score)
 }
 
+// A placement leaves a favorite no further ahead than it was, or than its lead can put it.
+internal proof fn one_more_stays_close(
+  before: Matcher,
+  after: Matcher,
+  scores: Scores,
+  winner: Placement,
+  favorite: Str,
+  rival: Str,
+  lead: Int,
+) {
+  require before.knows(favorite), before.knows(rival), is_rivaled(scores, favorite, rival, lead)
+  require before.is_right(scores, :placed(winner)), after.has_one_more(before, winner.destination)
+  claim after.most_ahead(favorite, rival, lead) == before.most_ahead(favorite, rival, lead)
+  claim if after.has_room_at(rival) {
+    after.ahead(favorite, rival)
+      <= max(before.ahead(favorite, rival), before.most_ahead(favorite, rival, lead))
+  }
+
+  if winner.destination == favorite and after.has_room_at(rival) {
+    a = before.by_name[favorite]
+    b = before.by_name[rival]
+    higher_is_within_lead(before, favorite, winner.score, rival, scores[rival])
+    prove before.is_within_lead(favorite, rival, lead)
+    below_quotient(
+      before.ahead(favorite, rival),
+      before.total_share * before.step,
+      (lead + 1) * before.by_name.size * a.share * b.share,
+    )
+  }
+}
+
+// With equal shares, the limit comes to lead ÷ step + 1 items.
+pub proof fn equal_shares_limit(matcher: Matcher, favorite: Str, rival: Str, lead: Int) {
+  require matcher.knows(favorite), matcher.knows(rival)
+  require every _, each in matcher.by_name { each.share == matcher.by_name[rival].share }
+  claim (matcher.ahead(favorite, rival) <= matcher.most_ahead(favorite, rival, lead))
+    == (matcher.by_name[favorite].placed - matcher.by_name[rival].placed
+      <= lead.floor_div(matcher.step) + 1)
+
+  share = matcher.by_name[rival].share
+  prove matcher.total_share == matcher.by_name.size * share
+  prove matcher.by_name[favorite].share == share
+  equal_share_quotients(
+    matcher.by_name[favorite].placed - matcher.by_name[rival].placed - 1,
+    share,
+    matcher.total_share,
+    matcher.step,
+    lead,
+  )
+}
+
+proof fn equal_share_quotients(gap: Int, share: Int, total: Int, step: Int, lead: Int) {
+  require share > 0, total > 0, step > 0
+  claim (gap * share <= ((lead + 1) * total * share - 1).floor_div(total * step))
+    == (gap <= lead.floor_div(step))
+
+  below_quotient(gap * share, total * step, (lead + 1) * total * share)
+  below_quotient(gap, step, lead + 1)
+  prove (gap * share * total * step < (lead + 1) * total * share) == (gap * step < lead + 1)
+}
+
+proof fn below_quotient(x: Int, divisor: Int, limit: Int) {
+  require divisor > 0
+  claim (x <= (limit - 1).floor_div(divisor)) == (x * divisor < limit)
+}
+
 proof fn quotients_are_close(x: Int, p: Int, y: Int, q: Int, gap: Int) {
   require p > 0, q > 0, x.floor_div(p) - y.floor_div(q) <= gap
   claim x * q - y * p < (gap + 1) * p * q
