@@ -1,6 +1,7 @@
 // Laws about several calls. This file is only here for its proofs, and users can't import it.
 import ./quotamatch {
   Matcher, Outcome, Scores, higher_is_within_lead, is_rivaled, one_more_stays_close,
+  starts_balanced, stays_balanced, balanced_is_near_target,
 }
 
 // Adding the same whole number to all of an item's scores changes neither where it goes nor the
@@ -76,5 +77,30 @@ pub fn favorite_stays_close(
     if outcome is :placed(winner) {
       proof one_more_stays_close(before, matcher, scores, winner, favorite, rival, lead)
     }
+  }
+}
+
+// The destinations get their shares. If none has a cap, each item is eligible for all of them, and
+// no two of an item's scores are more than `spread` apart, then every item is placed, and every
+// destination ends near its target. How near doesn't depend on the number of items, or their order.
+pub fn targets_are_met(edit matcher: Matcher, items: [Scores], spread: i128) {
+  proved require matcher.placed == 0, matcher.has_no_caps(), spread >= 0
+  proved require every scores in items { matcher.is_open_to_all(scores, spread) }
+  claim succeeds and matcher.placed == items.size
+  claim every name in (old matcher).names() { matcher.is_near_target(name, spread) }
+
+  proof starts_balanced(matcher, spread)
+  for at, scores in items {
+    invariant matcher.placed == at, matcher.names() == (old matcher).names()
+    invariant matcher.has_no_caps(), matcher.is_balanced(spread)
+
+    spec before = matcher
+    prove before.is_open_to_all(scores, spread)
+    outcome = matcher.assign(scores)
+    proof stays_balanced(before, matcher, scores, outcome, spread)
+  }
+
+  prove every name in matcher.names() { matcher.is_near_target(name, spread) } by {
+    balanced_is_near_target(matcher, name, spread)
   }
 }

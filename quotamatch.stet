@@ -7,7 +7,7 @@
 
 pub module
 
-part proofs/lead
+part proofs/lead, proofs/targets
 
 import ./reach
 
@@ -263,7 +263,7 @@ pub fn Matcher.assign(edit self, scores: Scores) -> Outcome fails UnknownDestina
   }
 
   // The destinations stay in the order that they were given.
-  claim @by_name.keys() == (old @by_name).keys()
+  claim @names() == (old self).names()
 
   outcome = @preview(scores)
   @arrivals.add(
@@ -319,6 +319,8 @@ pub spec fn has_fault(destinations: [Destination], error: SetupError) -> Bool {
 }
 
 pub spec fn Destination.is_over_cap(self) -> Bool { @cap is some(cap) and @placed > cap }
+
+pub spec fn Matcher.names(self) -> [Text] { @by_name.keys() }
 
 pub spec fn Matcher.knows(self, name: Str) -> Bool { @by_name.has(name) }
 
@@ -390,6 +392,30 @@ pub spec fn is_rivaled(scores: Scores, favorite: Str, rival: Str, lead: Int) -> 
   scores.get(rival) is some(rival_score) and score - rival_score <= lead
 }
 
+pub spec fn Matcher.has_no_caps(self) -> Bool {
+  every _, destination in @by_name { destination.cap is none }
+}
+
+// Whether the item is eligible for every destination, with no two scores more than `spread` apart.
+pub spec fn Matcher.is_open_to_all(self, scores: Scores, spread: Int) -> Bool {
+  @knows_all(scores)
+    and (every name in @names() { scores.has(name) })
+    and every _, score in scores {
+      every _, other in scores { score - other <= spread }
+    }
+}
+
+// Let `slack` be (spread + 1) ÷ step, and `weight` be the destination's share ÷ the average share.
+// This says that it's over its target by less than weight × slack + 1 items, and under it by less
+// than weight × (slack + 1). Both sides are multiplied out, so that nothing is rounded.
+pub spec fn Matcher.is_near_target(self, name: Str, spread: Int) -> Bool {
+  destination = @by_name.get(name) else return false
+  surplus = destination.placed * @total_share - @placed * destination.share
+  weight = @by_name.size * destination.share
+  surplus * @step < weight * (spread + 1) + @total_share * @step
+    and -surplus * @step < weight * (spread + 1 + @step)
+}
+
 // Whether `top` is the highest score of an eligible destination with room.
 pub spec fn Matcher.is_top_score(self, scores: Scores, top: Int) -> Bool {
   (any name, score in scores { @has_room_at(name) and score == top })
@@ -416,7 +442,7 @@ pub spec fn Matcher.items_seen(self) -> Int { @arrivals.total }
 
 // How many of them were eligible for at least one of the group.
 pub spec fn Matcher.items_eligible_for(self, group: [Text]) -> Int {
-  @arrivals.eligible_for(@by_name.keys(), group)
+  @arrivals.eligible_for(@names(), group)
 }
 
 pub spec fn is_eligible_for(scores: Scores, group: [Text]) -> Bool {

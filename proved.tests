@@ -1,0 +1,51 @@
+// These call each law on real items, to show that its conditions can be met. They also state its
+// limit in items, as the README does, where the claim has it multiplied out.
+import ./quotamatch { Destination }
+
+type SmallShare = Int where 1 <= it <= 20
+type SmallStep = Int where 1 <= it <= 12
+type Points = Int where 0 <= it <= 10
+type Repeats = Int where 1 <= it <= 30
+
+const names: List<Text> = ["a", "b", "c"]
+
+fn matcher_of(shares: [SmallShare; 3], step: SmallStep) -> Matcher {
+  Matcher.new(List.filled_by(3, at => Destination { name: names[at], share: shares[at] }), step)
+}
+
+fn scores_of(points: [Points; 3], shift: Int = 0) -> Scores {
+  Map.of_pairs(List.filled_by(3, at => (names[at], points[at] + shift)))
+}
+
+// Long runs of one item are what push a destination furthest from its target.
+fn stream_of(runs: [([Points; 3], Repeats); 4]) -> List<Scores> {
+  runs.flat_map(((points, repeats)) => List.filled(repeats, scores_of(points)))
+}
+
+test "a shifted item goes to the same place" (shares: [SmallShare; 3], points: [Points; 3]) {
+  expect shift_changes_nothing(matcher_of(shares, 1), scores_of(points), scores_of(points, -7), -7)
+}
+
+test "with equal shares, a favorite ends at most lead / step + 1 items ahead" (
+  step: SmallStep,
+  runs: [([Points; 3], Repeats); 4],
+) {
+  var matcher = matcher_of([5, 5, 5], step)
+  favorite_stays_close(edit matcher, stream_of(runs), "a", "b", lead: 10)
+  standings = matcher.standings()
+  expect standings[0].placed - standings[1].placed <= 10 / step + 1
+}
+
+test "destinations that are always eligible end near their targets" (
+  shares: [SmallShare; 3],
+  step: SmallStep,
+  runs: [([Points; 3], Repeats); 4],
+) {
+  var matcher = matcher_of(shares, step)
+  targets_are_met(edit matcher, stream_of(runs), spread: 10)
+  slack = 11.0 / F64(step)
+  for at, standing in matcher.standings() {
+    weight = F64(3 * shares[at]) / F64(shares.sum(share => Int(share)))
+    expect -weight * (slack + 1.0) < F64(standing.placed) - standing.target < weight * slack + 1.0
+  }
+}
