@@ -17,6 +17,37 @@ pub data Bottleneck { senders: List<Int>, receivers: List<Int> }
 // Otherwise it has the senders that could be left with something when as much as possible is sent,
 // grouped by the receivers that they compete for.
 pub fn find(senders: [Sender], room: [Size]) -> List<Bottleneck> {
+  claim every group in result { is_bottleneck(senders, room, group) }
+
+  // The search is too much to prove, but its answer is quick to check.
+  groups = search(senders, room)
+  if not groups.all(group => passes_check(senders, room, group)) {
+    panic("a maximum flow leaves only real bottlenecks")
+  }
+
+  groups
+}
+
+fn passes_check(senders: [Sender], room: [Size], group: Bottleneck) -> Bool {
+  claim result == is_bottleneck(senders, room, group)
+
+  if not are_positions(group.senders, senders.size) { return false }
+  if not are_positions(group.receivers, room.size) { return false }
+  receivers = Set.of(group.receivers)
+  group.senders.all(at => senders[at].receivers.all(receiver => receivers.has(Int(receiver))))
+    and group.senders.sum(at => i128(senders[at].amount))
+      > group.receivers.sum(at => i128(room[at]))
+}
+
+// Whether these are positions in a list of that size, in rising order.
+fn are_positions(positions: [Int], size: Size) -> Bool {
+  claim result == are_rising_below(positions, size)
+
+  (positions.all(position => 0 <= position < size))
+    and every at in 1..positions.size { positions[at - 1] < positions[at] }
+}
+
+fn search(senders: [Sender], room: [Size]) -> List<Bottleneck> {
   // The senders are the first nodes, and the receivers follow them.
   first_receiver = senders.size
   is_stuck = stuck_nodes(senders, room)
@@ -79,4 +110,24 @@ fn Pipes.add(edit self, from: Int, to: Int, capacity: Int) {
     @capacities.push(part)
     left -= part
   }
+}
+
+// The claims above are written in terms of these definitions, which are never compiled.
+
+pub spec fn is_bottleneck(senders: [Sender], room: [Size], group: Bottleneck) -> Bool {
+  are_rising_below(group.senders, senders.size)
+    and are_rising_below(group.receivers, room.size)
+    and (every at in group.senders {
+      every receiver in senders[at].receivers { group.receivers.has(receiver) }
+    })
+    and sum_at(senders.map(sender => sender.amount), group.senders) > sum_at(room, group.receivers)
+}
+
+pub spec fn are_rising_below(positions: [Int], size: Int) -> Bool {
+  (every position in positions { 0 <= position < size })
+    and every at in 1..positions.size { positions[at - 1] < positions[at] }
+}
+
+pub spec fn sum_at(amounts: [Size], positions: [Int]) -> Int {
+  positions.sum(position => amounts.get(position) else 0)
 }

@@ -31,3 +31,14 @@ test "amounts that don't fit in 32 bits are exact" {
   expect find(senders, [amount]).is_empty()
   expect find(senders, [amount - 1]) == [Bottleneck { senders: [0], receivers: [0] }]
 }
+
+test "the check refuses a group that isn't a bottleneck" {
+  senders = [Sender { amount: 6, receivers: [0] }, Sender { amount: 5, receivers: [0, 1] }]
+  expect passes_check(senders, [5, 9], Bottleneck { senders: [0], receivers: [0] })
+
+  // These have just enough room, a way out, a sender that's counted twice, or no such receiver.
+  expect not passes_check(senders, [6, 9], Bottleneck { senders: [0], receivers: [0] })
+  expect not passes_check(senders, [6, 9], Bottleneck { senders: [0, 1], receivers: [0] })
+  expect not passes_check(senders, [6, 9], Bottleneck { senders: [0, 0], receivers: [0] })
+  expect not passes_check(senders, [5, 9], Bottleneck { senders: [0], receivers: [0, 2] })
+}
