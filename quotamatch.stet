@@ -128,7 +128,9 @@ pub fn Matcher.new(destinations: [Destination], step: Step) -> Matcher fails Set
 
   // Counts that are carried over are no part of the report on what's out of reach.
   claim if succeeds {
-    result.items_seen() == 0 and every group: List<Text> { result.items_eligible_for(group) == 0 }
+    result.items_seen() == 0 and every group: List<Text> {
+      result.items_eligible_for(group) == 0 and result.items_only_for(group) == 0
+    }
   }
 
   if destinations.is_empty() { fail :no_destinations }
@@ -262,6 +264,13 @@ pub fn Matcher.assign(edit self, scores: Scores) -> Outcome fails UnknownDestina
     }
   }
 
+  claim if succeeds {
+    every group: List<Text> {
+      @items_only_for(group)
+        == (old self).items_only_for(group) + (if is_only_for(scores, group) { 1 } else { 0 })
+    }
+  }
+
   // The destinations stay in the order that they were given.
   claim @names() == (old self).names()
 
@@ -284,6 +293,8 @@ pub fn Matcher.assign(edit self, scores: Scores) -> Outcome fails UnknownDestina
 //
 // This solves two flow problems, so call it for a report, and not for each item.
 pub fn Matcher.out_of_reach(self) -> List<OutOfReach> {
+  claim every found in result { @arrivals.bears_out(found, @by_name.values(), @total_share) }
+
   @arrivals.out_of_reach(@destinations(), @total_share)
 }
 
@@ -447,4 +458,13 @@ pub spec fn Matcher.items_eligible_for(self, group: [Text]) -> Int {
 
 pub spec fn is_eligible_for(scores: Scores, group: [Text]) -> Bool {
   any name, _ in scores { group.has(name) }
+}
+
+// How many of them were eligible for nobody outside the group.
+pub spec fn Matcher.items_only_for(self, group: [Text]) -> Int {
+  @arrivals.only_for(@names(), group)
+}
+
+pub spec fn is_only_for(scores: Scores, group: [Text]) -> Bool {
+  scores.size > 0 and every name, _ in scores { group.has(name) }
 }

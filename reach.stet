@@ -1,7 +1,9 @@
 // Works out which targets no assignment could have met, from who was eligible for each item.
 
-import ./bottlenecks { Sender }
-import ./quotamatch { Destination }
+part proofs/groups
+
+import ./bottlenecks { Bottleneck, Sender, are_rising_below, is_bottleneck, sum_at }
+import ./quotamatch { Destination, Share }
 
 pub type Problem = too_few_eligible | too_many_exclusive
 
@@ -41,6 +43,16 @@ pub fn Tally.add(edit self, take eligible: List<u32>) {
         + (if touches(old eligible, names, group) { 1 } else { 0 })
   }
 
+  claim every names: List<Text>, group: List<Text> {
+    @only_for(names, group)
+      == (old self).only_for(names, group)
+        + (if not (old eligible).is_empty() and is_inside(old eligible, names, group) {
+          1
+        } else {
+          0
+        })
+  }
+
   // An item that nobody can take is no part of anyone's target.
   if eligible.is_empty() { return }
   eligible.sort()
@@ -50,17 +62,36 @@ pub fn Tally.add(edit self, take eligible: List<u32>) {
 
 // If all the lower targets can be met, and all the upper ones can, then one assignment meets both
 // (the Mendelsohn-Dulmage theorem). So these two searches miss nothing.
-pub fn Tally.out_of_reach(self, destinations: [Destination], total_share: Int) -> List<OutOfReach> {
-  @starved(destinations, @targets(destinations, total_share, :floor))
-    + @flooded(destinations, @targets(destinations, total_share, :ceiling))
+pub fn Tally.out_of_reach(
+  self,
+  destinations: [Destination],
+  total_share: Share,
+) -> List<OutOfReach> {
+  proved require destinations.all_distinct(destination => destination.name)
+  claim every found in result { @bears_out(found, destinations, total_share) }
+
+  @starved(destinations, total_share) + @flooded(destinations, total_share)
 }
 
 fn Tally.targets(
   self,
   destinations: [Destination],
-  total_share: Int,
+  total_share: Share,
   rounding: Round,
 ) -> List<Size> {
+  claim result.size == destinations.size
+  claim every at, destination in destinations {
+    if rounding == :floor {
+      result[at] == (@total * destination.share).floor_div(total_share)
+    }
+  }
+
+  claim every at, destination in destinations {
+    if rounding == :ceiling {
+      result[at] == (@total * destination.share).ceil_div(total_share)
+    }
+  }
+
   destinations.map(destination => {
     target = @total.mul_div(destination.share, total_share, rounding)
     if target is some(items) and 0 <= items <= @total {
@@ -72,15 +103,44 @@ fn Tally.targets(
 }
 
 // Each destination asks the sets that it's in for its target.
-fn Tally.starved(self, destinations: [Destination], targets: [Size]) -> List<OutOfReach> {
+fn Tally.starved(self, destinations: [Destination], total_share: Share) -> List<OutOfReach> {
+  proved require destinations.all_distinct(destination => destination.name)
+  claim every found in result { @bears_out(found, destinations, total_share) }
+
+  targets = @targets(destinations, total_share, :floor)
   var senders = targets.map(amount => Sender { amount, receivers: [] })
+  spec sets = @counts.keys()
   for set, eligible in @counts.keys() {
+    invariant senders.size == targets.size,
+      every at, sender in senders { sender.amount == targets[at] }
+    invariant every done in 0..set { asks(senders, sets[done], done) }
+
     set_id = u32.of(set) else panic("there are fewer than 2^32 sets")
-    for position in eligible { item_at(edit senders, position).receivers.push(set_id) }
+    for count, position in eligible {
+      invariant senders.size == targets.size,
+        every at, sender in senders { sender.amount == targets[at] }
+      invariant every done in 0..set { asks(senders, sets[done], done) }
+      invariant asks(senders, eligible[..count], set)
+
+      item_at(edit senders, position).receivers.push(set_id)
+    }
   }
 
   counts = @counts.values()
-  bottlenecks.find(senders, counts).map(group => OutOfReach {
+  groups = bottlenecks.find(senders, counts)
+  prove every group in groups {
+    @is_starved(
+      destinations,
+      total_share,
+      names_of(destinations, group.senders),
+      sum_at(targets, group.senders),
+      sum_at(counts, group.receivers),
+    )
+  } by {
+    starved_is_true(self, destinations, total_share, targets, senders, group)
+  }
+
+  groups.map(group => OutOfReach {
     problem: :too_few_eligible,
     destinations: names_at(destinations, group.senders),
     target: total_at(targets, group.senders),
@@ -89,10 +149,27 @@ fn Tally.starved(self, destinations: [Destination], targets: [Size]) -> List<Out
 }
 
 // Each set sends its items to its destinations, which take no more than their targets.
-fn Tally.flooded(self, destinations: [Destination], targets: [Size]) -> List<OutOfReach> {
+fn Tally.flooded(self, destinations: [Destination], total_share: Share) -> List<OutOfReach> {
+  proved require destinations.all_distinct(destination => destination.name)
+  claim every found in result { @bears_out(found, destinations, total_share) }
+
+  targets = @targets(destinations, total_share, :ceiling)
   senders = @counts.map((eligible, amount) => Sender { amount, receivers: eligible })
   counts = @counts.values()
-  bottlenecks.find(senders, targets).map(group => OutOfReach {
+  groups = bottlenecks.find(senders, targets)
+  prove every group in groups {
+    @is_flooded(
+      destinations,
+      total_share,
+      names_of(destinations, group.receivers),
+      sum_at(targets, group.receivers),
+      sum_at(counts, group.senders),
+    )
+  } by {
+    flooded_is_true(self, destinations, total_share, targets, senders, group)
+  }
+
+  groups.map(group => OutOfReach {
     problem: :too_many_exclusive,
     destinations: names_at(destinations, group.receivers),
     target: total_at(targets, group.receivers),
@@ -101,10 +178,14 @@ fn Tally.flooded(self, destinations: [Destination], targets: [Size]) -> List<Out
 }
 
 fn names_at(destinations: [Destination], positions: [Int]) -> List<Text> {
+  claim result == names_of(destinations, positions)
+
   positions.map(position => item_at(destinations, position).name)
 }
 
 fn total_at(amounts: [Size], positions: [Int]) -> Size {
+  claim result == sum_at(amounts, positions)
+
   total = positions.sum(position => i128(item_at(amounts, position)))
   Size.of(total) else panic("a group's total is at most the number of items")
 }
@@ -120,6 +201,63 @@ fn item_at<T>(items: [T], position: Int) -> edit T {
 // same as knowing how many items came with each set.
 pub spec fn Tally.eligible_for(self, names: [Text], group: [Text]) -> Int {
   @counts.entry_list().sum(entry => if touches(entry.key, names, group) { entry.value } else { 0 })
+}
+
+// How many items were eligible for nobody outside the group.
+pub spec fn Tally.only_for(self, names: [Text], group: [Text]) -> Int {
+  @counts.entry_list()
+    .sum(entry => if is_inside(entry.key, names, group) { entry.value } else { 0 })
+}
+
+// Whether a line of the report is true of the items that were tallied.
+pub spec fn Tally.bears_out(
+  self,
+  found: OutOfReach,
+  destinations: [Destination],
+  total_share: Share,
+) -> Bool {
+  match found.problem {
+    :too_few_eligible =>
+      @is_starved(destinations, total_share, found.destinations, found.target, found.closest)
+    :too_many_exclusive =>
+      @is_flooded(destinations, total_share, found.destinations, found.target, found.closest)
+  }
+}
+
+pub spec fn Tally.is_starved(
+  self,
+  destinations: [Destination],
+  total_share: Share,
+  group: [Text],
+  target: Int,
+  closest: Int,
+) -> Bool {
+  @eligible_for(destinations.map(each => each.name), group) <= closest < target
+    and target == destinations.sum(each => if group.has(each.name) {
+      (@total * each.share).floor_div(total_share)
+    } else {
+      0
+    })
+}
+
+pub spec fn Tally.is_flooded(
+  self,
+  destinations: [Destination],
+  total_share: Share,
+  group: [Text],
+  target: Int,
+  closest: Int,
+) -> Bool {
+  @only_for(destinations.map(each => each.name), group) >= closest > target
+    and target == destinations.sum(each => if group.has(each.name) {
+      (@total * each.share).ceil_div(total_share)
+    } else {
+      0
+    })
+}
+
+pub spec fn is_inside(set: [u32], names: [Text], group: [Text]) -> Bool {
+  every position in set { position < names.size and group.has(names[position]) }
 }
 
 pub spec fn touches(set: [u32], names: [Text], group: [Text]) -> Bool {

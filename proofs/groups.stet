@@ -1,0 +1,158 @@
+// Why a bottleneck, which is a set of positions, makes a true line of the report.
+part of reach
+
+spec fn names_of(destinations: [Destination], positions: [Int]) -> [Text] {
+  positions.map(position => if destinations.get(position) is some(each) { each.name } else { "" })
+}
+
+// Whether each destination in `eligible` asks the set at position `set` for items.
+spec fn asks(senders: [Sender], eligible: [u32], set: Int) -> Bool {
+  every position in eligible {
+    position < senders.size and any receiver in senders[position].receivers { receiver == set }
+  }
+}
+
+proof fn starved_is_true(
+  tally: Tally,
+  destinations: [Destination],
+  total_share: Share,
+  targets: [Size],
+  senders: [Sender],
+  group: Bottleneck,
+) {
+  require destinations.all_distinct(each => each.name)
+  require targets.size == destinations.size, senders.size == targets.size
+  require every at, each in destinations {
+    targets[at] == (tally.total * each.share).floor_div(total_share)
+  }
+
+  require every at, sender in senders { sender.amount == targets[at] }
+  require every set, eligible in tally.counts.keys() { asks(senders, eligible, set) }
+  require is_bottleneck(senders, tally.counts.values(), group)
+  claim tally.is_starved(
+    destinations,
+    total_share,
+    names_of(destinations, group.senders),
+    sum_at(targets, group.senders),
+    sum_at(tally.counts.values(), group.receivers),
+  )
+
+  names = destinations.map(each => each.name)
+  members = names_of(destinations, group.senders)
+  entries = tally.counts.entry_list()
+  names_follow_positions(destinations, group.senders)
+  prove senders.map(sender => sender.amount) == targets
+  prove every set, entry in entries {
+    if touches(entry.key, names, members) { group.receivers.has(set) }
+  } by {
+    prove asks(senders, entry.key, set)
+  }
+
+  compare_sums(
+    entries,
+    entry => if touches(entry.key, names, members) { entry.value } else { 0 },
+    tally.counts.values(),
+    group.receivers,
+  )
+  compare_sums(
+    destinations,
+    each => if members.has(each.name) {
+      (tally.total * each.share).floor_div(total_share)
+    } else {
+      0
+    },
+    targets,
+    group.senders,
+  )
+}
+
+proof fn flooded_is_true(
+  tally: Tally,
+  destinations: [Destination],
+  total_share: Share,
+  targets: [Size],
+  senders: [Sender],
+  group: Bottleneck,
+) {
+  require destinations.all_distinct(each => each.name)
+  require targets.size == destinations.size, senders.size == tally.counts.size
+  require every at, each in destinations {
+    targets[at] == (tally.total * each.share).ceil_div(total_share)
+  }
+
+  require every set, entry in tally.counts.entry_list() {
+    senders[set].amount == entry.value and senders[set].receivers == entry.key
+  }
+
+  require is_bottleneck(senders, targets, group)
+  claim tally.is_flooded(
+    destinations,
+    total_share,
+    names_of(destinations, group.receivers),
+    sum_at(targets, group.receivers),
+    sum_at(tally.counts.values(), group.senders),
+  )
+
+  names = destinations.map(each => each.name)
+  members = names_of(destinations, group.receivers)
+  entries = tally.counts.entry_list()
+  names_follow_positions(destinations, group.receivers)
+  prove senders.map(sender => sender.amount) == tally.counts.values()
+  prove every set, entry in entries {
+    if group.senders.has(set) { is_inside(entry.key, names, members) }
+  }
+
+  compare_sums(
+    entries,
+    entry => if is_inside(entry.key, names, members) { entry.value } else { 0 },
+    tally.counts.values(),
+    group.senders,
+  )
+  compare_sums(
+    destinations,
+    each => if members.has(each.name) {
+      (tally.total * each.share).ceil_div(total_share)
+    } else {
+      0
+    },
+    targets,
+    group.receivers,
+  )
+}
+
+proof fn names_follow_positions(destinations: [Destination], positions: [Int]) {
+  require destinations.all_distinct(each => each.name),
+    are_rising_below(positions, destinations.size)
+  claim every at, each in destinations {
+    names_of(destinations, positions).has(each.name) == positions.has(at)
+  }
+
+  prove every at, position in positions {
+    names_of(destinations, positions)[at] == destinations[position].name
+  }
+}
+
+// Compares a sum over a whole list with the sum of some amounts at some of its positions.
+proof fn compare_sums<T: Exact>(items: [T], f: fn(T) -> Int, amounts: [Size], positions: [Int]) {
+  require items.size <= amounts.size, are_rising_below(positions, items.size)
+  claim if (every at, item in items { f(item) <= picked(amounts, positions, at) }) {
+    items.sum(f) <= sum_at(amounts, positions)
+  }
+
+  claim if (every at, item in items { f(item) >= picked(amounts, positions, at) }) {
+    items.sum(f) >= sum_at(amounts, positions)
+  }
+
+  if items.size > 0 {
+    last = items.size - 1
+    rest = if positions.last() == last { positions[..positions.size - 1] } else { positions }
+    prove every at in 0..positions.size - 1 { positions[at] < positions[positions.size - 1] }
+    prove every at in 0..last { picked(amounts, rest, at) == picked(amounts, positions, at) }
+    prove sum_at(amounts, positions) == sum_at(amounts, rest) + picked(amounts, positions, last)
+    compare_sums(items[..last], f, amounts, rest)
+  }
+}
+
+spec fn picked(amounts: [Size], positions: [Int], at: Int) -> Int {
+  if positions.has(at) { amounts.get(at) else 0 } else { 0 }
+}
