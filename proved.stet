@@ -1,7 +1,7 @@
 // Laws about several calls. This file is only here for its proofs, and users can't import it.
 import ./quotamatch {
-  Matcher, Outcome, Scores, higher_is_within_lead, is_rivaled, one_more_stays_close,
-  starts_balanced, stays_balanced, balanced_is_near_target,
+  Destination, Matcher, OutOfReach, Step, is_valid_setup, Outcome, Scores, higher_is_within_lead,
+  is_rivaled, one_more_stays_close, starts_balanced, stays_balanced, balanced_is_near_target,
 }
 
 // Adding the same whole number to all of an item's scores changes neither where it goes nor the
@@ -102,5 +102,64 @@ pub fn targets_are_met(edit matcher: Matcher, items: [Scores], spread: i128) {
 
   prove every name in matcher.names() { matcher.is_near_target(name, spread) } by {
     balanced_is_near_target(matcher, name, spread)
+  }
+}
+
+// A target is reported as out of reach only if no assignment could have met it. `choices` is any
+// assignment at all, which names an eligible destination for each item.
+pub fn no_assignment_beats_the_report(
+  destinations: [Destination],
+  step: Step,
+  items: [Scores],
+  choices: [Text],
+) -> List<OutOfReach> {
+  proved require is_valid_setup(destinations), choices.size == items.size
+  proved require every scores in items {
+    every name, _ in scores { destinations.any(each => each.name == name) }
+  }
+
+  proved require every at, scores in items { scores.has(choices[at]) }
+  claim succeeds and every found in result { misses(choices, found, destinations) }
+
+  var matcher = Matcher.new(destinations, step)
+  for at, scores in items {
+    invariant matcher.has_shares_of(destinations), matcher.items_seen() == at
+    invariant every group: List<Text> {
+      matcher.items_only_for(group)
+        <= choices[..at].count(name => group.has(name))
+        <= matcher.items_eligible_for(group)
+    }
+
+    _ = matcher.assign(scores)
+  }
+
+  report = matcher.out_of_reach()
+  prove matcher.destinations().map(each => each.name) == matcher.names()
+  prove every found in report { misses(choices, found, destinations) } by {
+    prove matcher.items_only_for(found.destinations)
+      <= choices.count(name => found.destinations.has(name))
+      <= matcher.items_eligible_for(found.destinations)
+  }
+
+  report
+}
+
+// Whether this assignment misses the group's target, and comes no closer than the report says.
+pub spec fn misses(choices: [Text], found: OutOfReach, destinations: [Destination]) -> Bool {
+  given = choices.count(name => found.destinations.has(name))
+  total_share = max(destinations.sum(each => each.share), 1)
+  match found.problem {
+    :too_few_eligible => given <= found.closest < found.target
+      and found.target == destinations.sum(each => if found.destinations.has(each.name) {
+        (choices.size * each.share).floor_div(total_share)
+      } else {
+        0
+      })
+    :too_many_exclusive => given >= found.closest > found.target
+      and found.target == destinations.sum(each => if found.destinations.has(each.name) {
+        (choices.size * each.share).ceil_div(total_share)
+      } else {
+        0
+      })
   }
 }

@@ -1,6 +1,5 @@
 // These call each law on real items, to show that its conditions can be met. They also state its
 // limit in items, as the README does, where the claim has it multiplied out.
-import ./quotamatch { Destination }
 
 type SmallShare = Int where 1 <= it <= 20
 type SmallStep = Int where 1 <= it <= 12
@@ -48,4 +47,19 @@ test "destinations that are always eligible end near their targets" (
     weight = F64(3 * shares[at]) / F64(shares.sum(share => Int(share)))
     expect -weight * (slack + 1.0) < F64(standing.placed) - standing.target < weight * slack + 1.0
   }
+}
+
+test "the best assignment comes just as close as the report says" {
+  items = List.filled_by(10, at => if at < 2 {
+    Scores.of_pairs([("a", 0), ("b", 0)])
+  } else {
+    Scores.of_pairs([("b", 0)])
+  })
+
+  choices = List.filled_by(10, at => if at < 2 { names[0] } else { names[1] })
+  destinations = [Destination { name: "a" }, Destination { name: "b" }]
+  expect no_assignment_beats_the_report(destinations, 1, items, choices) == [
+    OutOfReach { problem: :too_few_eligible, destinations: ["a"], target: 5, closest: 2 },
+    OutOfReach { problem: :too_many_exclusive, destinations: ["b"], target: 5, closest: 8 },
+  ]
 }

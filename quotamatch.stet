@@ -403,6 +403,14 @@ pub spec fn is_rivaled(scores: Scores, favorite: Str, rival: Str, lead: Int) -> 
   scores.get(rival) is some(rival_score) and score - rival_score <= lead
 }
 
+// Whether it has these names and shares, in this order.
+pub spec fn Matcher.has_shares_of(self, destinations: [Destination]) -> Bool {
+  now = @by_name.values()
+  now.size == destinations.size
+    and @total_share == destinations.sum(each => each.share)
+    and every at, each in destinations { now[at].name == each.name and now[at].share == each.share }
+}
+
 pub spec fn Matcher.has_no_caps(self) -> Bool {
   every _, destination in @by_name { destination.cap is none }
 }
