@@ -14,7 +14,7 @@ fn report(shares: [Int], batches: [(Str, Int)]) -> List<OutOfReach> {
   matcher.out_of_reach()
 }
 
-fn letter(position: Int) -> Text { "abcdef"[position..position + 1] }
+fn letter(position: Int) -> Text { "abcdefgh"[position..position + 1] }
 
 fn lines(found: [OutOfReach]) -> List<Text> { found.map(each => "{each}") }
 
@@ -78,8 +78,10 @@ type Repeats = Int where 0 <= it <= 4
 
 const positions: List<Int> = [0, 1, 2, 3]
 
+fn is_member(subset: Int, at: Int) -> Bool { ((subset >> at) & 1) == 1 }
+
 fn letters_of(subset: Int) -> Text {
-  positions.filter(at => ((subset >> at) & 1) == 1).map(letter).join("")
+  positions.filter(at => is_member(subset, at)).map(letter).join("")
 }
 
 // Each of the items is the letters that were eligible for it.
@@ -181,6 +183,70 @@ test "caps, carried-over counts, scores and refused items don't disturb the repo
 
   shares = arrays.map(starts, start => start.share)
   check_against_every_assignment(matcher.out_of_reach(), shares, items)
+}
+
+type WideShare = Int where 1 <= it <= 500_000_000
+type WideSubset = Int where 1 <= it <= 255
+type ManyRepeats = Int where 0 <= it <= 200
+
+// There are too many items here to try every assignment, so this tries every group of destinations.
+// By Hall's theorem, the best assignment misses by just as much as the worst group does.
+test "the report agrees with trying every group of eight destinations" (
+  shares: [WideShare; 8],
+  batches: [(WideSubset, WideSubset, ManyRepeats); 12],
+) {
+  // Two masks make small sets, which are the ones that form separate bottlenecks.
+  sets = batches
+    .map(((subset, mask, repeats)) => (subset & mask, Int(repeats)))
+    .filter(((set, _)) => set != 0)
+  all = List.filled_by(8, at => Int(at))
+  names = sets.map(((set, _)) => all.filter(at => is_member(set, at)).map(letter).join(""))
+  found = report(
+    shares.map(share => Int(share)),
+    List.filled_by(sets.size, at => (names[at][..], sets[at].1)),
+  )
+
+  total = sets.sum(((_, count)) => count)
+  total_share = shares.sum(share => Int(share))
+  var worst_shortfall = 0, worst_excess = 0
+  for group in 1..256 {
+    members = all.filter(at => is_member(group, at))
+    low = members.sum(at => (total * shares[at]).floor_div(total_share))
+    high = members.sum(at => (total * shares[at]).ceil_div(total_share))
+    most = sets.sum(((set, count)) => if (set & group) != 0 { count } else { 0 })
+    fewest = sets.sum(((set, count)) => if (set & group) == set { count } else { 0 })
+    worst_shortfall = max(worst_shortfall, low - most)
+    worst_excess = max(worst_excess, fewest - high)
+    for line in found {
+      if line.destinations != members.map(letter) { continue }
+      expected = if line.problem == :too_few_eligible { (low, most) } else { (high, fewest) }
+      expect (Int(line.target), Int(line.closest)) == expected
+    }
+  }
+
+  starved = found.filter(group => group.problem == :too_few_eligible)
+  flooded = found.filter(group => group.problem == :too_many_exclusive)
+  expect starved.sum(group => group.target - group.closest) == worst_shortfall
+  expect flooded.sum(group => group.closest - group.target) == worst_excess
+}
+
+test "a report on billions of items is exact to the item" {
+  half = 5_000_000_000
+  extra = each(0, 1)
+  var counts = Map<List<u32>, Size>()
+  counts[[0]] = Size(half + extra)
+  counts[[0, 1]] = Size(half - extra)
+  tally = Tally { counts, total: Size(2 * half) }
+  found = tally.out_of_reach([Destination { name: "a" }, Destination { name: "b" }], total_share: 2)
+  expect lines(found)
+    == if extra == 0 {
+      List<Text>()
+    } else {
+      [
+        "b should get 5,000,000,000 items, but can get at most 4,999,999,999",
+        "a should get 5,000,000,000 items, but 5,000,000,001 can go nowhere else",
+      ]
+    }
 }
 
 test "an item whose destinations were all full is in the report, though it isn't in the standings" {
