@@ -28,6 +28,25 @@ pub fn shift_changes_nothing(
   }
 }
 
+// `preview` returns just what `assign` would.
+pub fn preview_matches_assign(edit matcher: Matcher, scores: Scores) -> Bool {
+  proved require matcher.knows_all(scores)
+  claim succeeds and result
+
+  previewed = matcher.preview(scores)
+  matcher.assign(scores) == previewed
+}
+
+// A matcher can be rebuilt from its destinations, and then makes the same choice for the next item.
+pub fn rebuilding_changes_nothing(matcher: Matcher, step: Step, scores: Scores) -> Bool {
+  proved require matcher.has_step(step), matcher.placed <= 1 << 55, matcher.knows_all(scores)
+  claim succeeds and result
+
+  rebuilt = Matcher.new(matcher.destinations(), step)
+  rebuilt.destinations() == matcher.destinations()
+    and rebuilt.preview(scores) == matcher.preview(scores)
+}
+
 // A favorite isn't swamped. It never gets an item that a rival could have taken, once it's further
 // ahead of that rival than its lead in score pays for.
 pub fn favorite_is_not_swamped(edit matcher: Matcher, scores: Scores, rival: Str) -> Outcome {

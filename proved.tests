@@ -25,6 +25,17 @@ test "a shifted item goes to the same place" (shares: [SmallShare; 3], points: [
   expect shift_changes_nothing(matcher_of(shares, 1), scores_of(points), scores_of(points, -7), -7)
 }
 
+test "a preview and a rebuilt matcher both agree with the next placement" (
+  shares: [SmallShare; 3],
+  items: List<[Points; 3]>,
+) {
+  var matcher = matcher_of(shares, 2)
+  for points in items {
+    expect rebuilding_changes_nothing(matcher, 2, scores_of(points))
+    expect preview_matches_assign(edit matcher, scores_of(points))
+  }
+}
+
 test "with equal shares, a favorite ends at most lead / step + 1 items ahead" (
   step: SmallStep,
   runs: [([Points; 3], Repeats); 4],

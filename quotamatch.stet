@@ -155,6 +155,13 @@ pub fn Matcher.destinations(self) -> List<Destination> { @by_name.values() }
 
 // How each destination is doing against its target, in the order that they were given.
 pub fn Matcher.standings(self) -> List<Standing> {
+  claim result.map(standing => standing.name) == @names()
+  claim every standing in result {
+    standing.placed == @by_name[standing.name].placed
+      and standing.has_room == @has_room_at(standing.name)
+      and standing.handicap == -@adjusted(standing.name, 0)
+  }
+
   @by_name.map((name, destination) => Standing {
     name,
     placed: destination.placed,
@@ -188,6 +195,7 @@ fn Matcher.handicap_of(self, destination: Destination) -> i128 {
 // Says where an item would go, and changes nothing.
 pub fn Matcher.preview(self, scores: Scores) -> Outcome fails UnknownDestination {
   claim fails == not @knows_all(scores)
+  claim if fails UnknownDestination(error) { scores.has(error.name) and not @knows(error.name) }
   claim if succeeds { @is_right(scores, result) }
   claim if succeeds and result is :placed(placement) {
     @is_top_score(scores, placement.score + placement.given_up)
@@ -234,6 +242,7 @@ pub fn Matcher.preview(self, scores: Scores) -> Outcome fails UnknownDestination
 // Places an item, which nudges the handicaps.
 pub fn Matcher.assign(edit self, scores: Scores) -> Outcome fails UnknownDestination {
   claim fails == not (old self).knows_all(scores)
+  claim if fails UnknownDestination(error) { scores.has(error.name) and not @knows(error.name) }
   claim if succeeds { (old self).is_right(scores, result) }
   claim if succeeds and result is :placed(placement) {
     (old self).is_top_score(scores, placement.score + placement.given_up)
@@ -332,6 +341,8 @@ pub spec fn has_fault(destinations: [Destination], error: SetupError) -> Bool {
 pub spec fn Destination.is_over_cap(self) -> Bool { @cap is some(cap) and @placed > cap }
 
 pub spec fn Matcher.names(self) -> [Text] { @by_name.keys() }
+
+pub spec fn Matcher.has_step(self, step: Int) -> Bool { @step == step }
 
 pub spec fn Matcher.knows(self, name: Str) -> Bool { @by_name.has(name) }
 
