@@ -89,6 +89,8 @@ pub fn favorite_stays_close(
   for scores in items {
     invariant matcher.knows(favorite), matcher.knows(rival)
     invariant matcher.most_ahead(favorite, rival, lead) <= limit
+
+    // A rival that's full stays full, so one that has room now had room for every earlier item.
     invariant if matcher.has_room_at(rival) { matcher.ahead(favorite, rival) <= limit }
 
     spec before = matcher

@@ -111,16 +111,12 @@ fn Tally.starved(self, destinations: [Destination], total_share: Share) -> List<
   var senders = targets.map(amount => Sender { amount, receivers: [] })
   spec sets = @counts.keys()
   for set, eligible in @counts.keys() {
-    invariant senders.size == targets.size,
-      every at, sender in senders { sender.amount == targets[at] }
     invariant every done in 0..set { asks(senders, sets[done], done) }
 
     set_id = u32.of(set) else panic("there are fewer than 2^32 sets")
-    for count, position in eligible {
+    for position in eligible {
       invariant senders.size == targets.size,
         every at, sender in senders { sender.amount == targets[at] }
-      invariant every done in 0..set { asks(senders, sets[done], done) }
-      invariant asks(senders, eligible[..count], set)
 
       item_at(edit senders, position).receivers.push(set_id)
     }

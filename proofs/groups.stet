@@ -40,12 +40,10 @@ proof fn starved_is_true(
   names = destinations.map(each => each.name)
   members = names_of(destinations, group.senders)
   entries = tally.counts.entry_list()
-  names_follow_positions(destinations, group.senders)
-  prove senders.map(sender => sender.amount) == targets
+
+  // Every set that has one of the group in it is among the bottleneck's receivers.
   prove every set, entry in entries {
     if touches(entry.key, names, members) { group.receivers.has(set) }
-  } by {
-    prove asks(senders, entry.key, set)
   }
 
   compare_sums(
@@ -98,6 +96,8 @@ proof fn flooded_is_true(
   entries = tally.counts.entry_list()
   names_follow_positions(destinations, group.receivers)
   prove senders.map(sender => sender.amount) == tally.counts.values()
+
+  // Every set that's among the bottleneck's senders has nobody outside the group.
   prove every set, entry in entries {
     if group.senders.has(set) { is_inside(entry.key, names, members) }
   }
@@ -126,10 +126,6 @@ proof fn names_follow_positions(destinations: [Destination], positions: [Int]) {
   claim every at, each in destinations {
     names_of(destinations, positions).has(each.name) == positions.has(at)
   }
-
-  prove every at, position in positions {
-    names_of(destinations, positions)[at] == destinations[position].name
-  }
 }
 
 // Compares a sum over a whole list with the sum of some amounts at some of its positions.
@@ -146,9 +142,6 @@ proof fn compare_sums<T: Exact>(items: [T], f: fn(T) -> Int, amounts: [Size], po
   if items.size > 0 {
     last = items.size - 1
     rest = if positions.last() == last { positions[..positions.size - 1] } else { positions }
-    prove every at in 0..positions.size - 1 { positions[at] < positions[positions.size - 1] }
-    prove every at in 0..last { picked(amounts, rest, at) == picked(amounts, positions, at) }
-    prove sum_at(amounts, positions) == sum_at(amounts, rest) + picked(amounts, positions, last)
     compare_sums(items[..last], f, amounts, rest)
   }
 }

@@ -79,7 +79,6 @@ proof fn equal_share_quotients(gap: Int, share: Int, total: Int, step: Int, lead
 
   below_quotient(gap * share, total * step, (lead + 1) * total * share)
   below_quotient(gap, step, lead + 1)
-  prove (gap * share * total * step < (lead + 1) * total * share) == (gap * step < lead + 1)
 }
 
 proof fn below_quotient(x: Int, divisor: Int, limit: Int) {

@@ -11,8 +11,6 @@ internal spec fn Matcher.is_balanced(self, spread: Int) -> Bool {
 internal proof fn starts_balanced(matcher: Matcher, spread: Int) {
   require matcher.placed == 0, spread >= 0
   claim matcher.is_balanced(spread)
-
-  prove every _, each in matcher.by_name { each.placed == 0 }
 }
 
 internal proof fn stays_balanced(
@@ -31,7 +29,6 @@ internal proof fn stays_balanced(
 
   if outcome is :placed(winner) {
     prove every name, _ in after.by_name { before.knows(name) }
-    prove after.has_no_caps()
     prove every name, _ in after.by_name {
       every rival, _ in after.by_name {
         after.ahead(name, rival) <= after.most_ahead(name, rival, spread)
@@ -51,18 +48,10 @@ internal proof fn balanced_is_near_target(matcher: Matcher, name: Str, spread: I
   scale = matcher.total_share * matcher.step
   allowance = (spread + 1) * all.size * a.share
   prove every b in all { is_pair_close(a, b, scale, allowance) } by {
-    prove matcher.by_name.get(b.name) == b
     pair_is_close(matcher, name, b.name, spread)
   }
 
   pairs_add_up(a, all, scale, allowance)
-  divide_out(
-    a.placed * matcher.total_share - matcher.placed * a.share,
-    matcher.total_share,
-    matcher.step,
-    all.size * a.share,
-    spread,
-  )
 }
 
 spec fn is_pair_close(a: Destination, b: Destination, scale: Int, allowance: Int) -> Bool {
@@ -84,8 +73,6 @@ proof fn pair_is_close(matcher: Matcher, name: Str, rival: Str, spread: Int) {
   b = matcher.by_name[rival]
   scale = matcher.total_share * matcher.step
   limit = (spread + 1) * matcher.by_name.size * a.share * b.share
-  prove matcher.ahead(name, rival) <= matcher.most_ahead(name, rival, spread)
-  prove matcher.ahead(rival, name) <= matcher.most_ahead(rival, name, spread)
   below_quotient(matcher.ahead(name, rival) - b.share, scale, limit)
   below_quotient(matcher.ahead(rival, name) - a.share, scale, limit)
 }
@@ -102,12 +89,4 @@ proof fn pairs_add_up(a: Destination, all: [Destination], scale: Int, allowance:
     pairs_add_up(a, all[..all.size - 1], scale, allowance)
     prove is_pair_close(a, all[all.size - 1], scale, allowance)
   }
-}
-
-proof fn divide_out(surplus: Int, total: Int, step: Int, weight: Int, spread: Int) {
-  require total > 0
-  require (surplus - total) * total * step < (spread + 1) * weight * total
-  require (-surplus - weight) * total * step < (spread + 1) * weight * total
-  claim (surplus - total) * step < (spread + 1) * weight
-  claim (-surplus - weight) * step < (spread + 1) * weight
 }
