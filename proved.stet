@@ -22,7 +22,15 @@ pub fn shift_changes_nothing(
 
   var one = matcher, other = matcher
   match (one.assign(scores), other.assign(shifted)) {
-    (:placed(a), :placed(b)) => a.destination == b.destination and a.given_up == b.given_up
+    (:placed(a), :placed(b)) => {
+      // Each winner is at least as good as the other, and the top scores differ by the shift too.
+      // Without these steps, the proof takes a long search.
+      prove matcher.prefers(a.destination, a.score, b.destination, b.score - shift)
+      prove matcher.prefers(b.destination, b.score, a.destination, a.score + shift)
+      prove a.score + a.given_up + shift <= b.score + b.given_up
+      prove a.score + a.given_up + shift >= b.score + b.given_up
+      a.destination == b.destination and a.given_up == b.given_up
+    }
     (:unplaced(a), :unplaced(b)) => a == b
     else => false
   }
