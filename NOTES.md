@@ -5,6 +5,11 @@
   destination has been given.
 - **What are the targets shares of?** Of all the items placed so far, and not of a recent window. So
   a destination that was ineligible for a while is favored afterward, until it has caught up.
+- **Should the report on what's out of reach allow for caps and carried-over counts?** The spec
+  speaks only of eligibility, so the targets in rule 7 are shares of the items that this matcher has
+  seen, and its assignments ignore caps. So an empty report doesn't mean that the caps allow the
+  targets. And a rebuilt matcher can report a target that its standings show as met, when the new
+  items only made up for the counts that were carried over.
 
 ## Rules that must always hold
 1. An item goes to the eligible destination with room that has the highest adjusted score. It's

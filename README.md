@@ -58,6 +58,10 @@ step keeps closer to the targets, which matters if there are few items, and give
 The score *given up* is how much higher the best eligible destination with room scored. A better one
 that was full doesn't count, since the cap cost that score and balance didn't.
 
+A cap isn't paced, since the matcher doesn't know how many items will come. One that's below the
+destination's target fills early, and leaves no room for better items that arrive later. If you know
+roughly how many items to expect, lower the share to match the cap.
+
 ## Targets that are out of reach
 `out_of_reach()` looks at who was eligible for each item so far, and returns the groups that no
 assignment could have served, whatever the scores and caps.
@@ -86,23 +90,61 @@ bench/main.stet, a million items each have their own set of 10 out of 1,000 dest
 them takes about a second and 100 MB, and `out_of_reach()` then takes 3 seconds and 800 MB more.
 
 ## What's proved
+Each of these holds for every input, in calls that don't panic.
+
+**Setting up**
+- `Matcher.new` accepts every setup but those that its row in the table lists, and a refusal names a
+  fault that the setup has. The matcher starts with the names, shares, caps and counts given.
+
+**Placing an item**
 - An item goes to the eligible destination with room that has the highest adjusted score, and is
-  unplaced only if there's none. It's refused only if it names an unknown destination.
+  unplaced only if there's none. It's refused only if it names an unknown destination, and the
+  refusal gives that name. `preview` returns what `assign` would.
 - No destination ever has more than its cap.
 - Adding the same whole number to all of an item's scores changes neither where it goes nor the
   score given up. Nor does listing the scores in another order.
 - A placed item adds one to its destination's count and no other. An unplaced item changes no count
   of a destination, and a refused one changes nothing.
 - The score given up is as described above, and `given_up` is its total.
+- `handicap` and `standings()` give the handicaps that are used. The standings also have the right
+  names, order, counts and room.
+- A matcher that's rebuilt from its `destinations()`, with the same step and at most 2^55 items,
+  makes the same choice for the next item.
+
+**Over a stream of any length, in any order**
 - A favorite never gets an item that a rival could take, once it's further ahead of that rival than
-  its lead in score pays for. With equal shares, that's lead ÷ step items.
+  its lead in score pays for. So it ends at most one item past that point, or else no further ahead
+  than it began. With equal shares, that's lead ÷ step + 1 items ahead. This needs the rival to be
+  eligible whenever the favorite is, and to have room throughout.
+- The destinations get their shares. Let *slack* be (spread + 1) ÷ step, where no two scores of one
+  item are more than *spread* apart, and let *weight* be a destination's share ÷ the average share.
+  It's over its target by less than weight × slack + 1 items, and under it by less than
+  weight × (slack + 1). This needs counts that start at zero, no caps, and every item to be eligible
+  for every destination.
+
+**The report on what's out of reach**
+- Each item that has an eligible destination is tallied once, for just those destinations, even if
+  they're all full. Refused items and carried-over counts aren't tallied.
+- A group that's reported really is out of reach. Its `target` is right, and no assignment of the
+  tallied items gets closer to it than `closest`. This rests on a check that runs on every call (see
+  below). It doesn't show that a group is ever reported, which is only tested.
+
+## What's checked as it runs
+- The search inside `out_of_reach()` isn't proved. Each group that it finds is checked by a function
+  that is, and the call panics if one is wrong.
+- Positions and totals inside `assign` and `out_of_reach()`, and counts, which stop at 2^56.
+  `out_of_reach()` also panics if the sets that it has seen have more than about 2^30 members in all.
+- A share or a step that's out of range panics where it's passed in.
 
 ## What's only tested
-- `out_of_reach()`, against trying every assignment of up to 20 items to four destinations.
-- That shares come close to their targets on random streams, and that with two destinations the
-  total score is close to the best in hindsight.
-- `standings()`, which settings `Matcher.new` accepts, and that a rebuilt matcher makes the same
-  choices.
-
-Positions and totals inside `out_of_reach()` are checked as it runs, and it panics if the sets that
-it has seen have more than about 2^30 members in all.
+- That `out_of_reach()` misses nothing, and that some assignment does reach `closest`. It's compared
+  with trying every assignment of up to 20 items to four destinations, with caps, carried-over
+  counts and refused items, and with trying every group of eight destinations, on up to 2,400 items.
+- That shares come close to their targets on random streams in which eligibility varies, and that
+  what a full destination can't take is spread in proportion.
+- That the total score is close to the best in hindsight for the same counts. On random streams with
+  up to eight destinations, uneven shares and partial eligibility, it's within half a step for each
+  item. With a cap at half of a favorite's target, a step of 1 and scores from 0 to 100, it's within
+  two points for each item.
+- The `target` in the standings, the wording of messages, and that a rebuilt matcher goes on making
+  the same choices after its first.
