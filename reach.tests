@@ -1,4 +1,3 @@
-import arrays
 import ./quotamatch { Matcher, Scores, UnknownDestination }
 
 // Each destination is named by a letter. A batch is the eligible letters and a number of items.
@@ -181,7 +180,7 @@ test "caps, carried-over counts, scores and refused items don't disturb the repo
     }
   }
 
-  shares = arrays.map(starts, start => start.share)
+  shares = [starts[0].share, starts[1].share, starts[2].share, starts[3].share]
   check_against_every_assignment(matcher.out_of_reach(), shares, items)
 }
 
