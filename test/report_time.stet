@@ -1,41 +1,86 @@
-// Times the report on what's out of reach, on a million items. Each time is set against the time
-// for sets that are scattered at random, as the benchmark's are, so any machine can run this.
+// Times the report on what's out of reach, for many ways that eligibility can be laid out. Each
+// time is set against the time for sets that are scattered at random, as the benchmark's are, so
+// any machine can run this.
 import quotamatch { Destination, Matcher, Scores }
 import random
 
-const item_count = 1_000_000
-const destination_count = 1_000
 const eligible_count = 7
 const most_times_slower = 4
 
-// `pick` draws an eligible destination for an item that arrives at the given position.
-fn time_report(pick: fn(edit random.Rng, Int) -> Int) -> Duration {
-  // The last share is 5% larger than the first.
-  destinations = List.filled_by(destination_count, at => Destination {
+// Each item arrives at a position, and its eligible destinations are drawn from anywhere, from
+// those that are near it, or from those that are at or above it.
+type Layout = scattered | line | ring | grid | tiers
+
+data Stream {
+  layout: Layout,
+  items: Int,
+  destinations: Int,
+  // The last share is this many percent larger than the first, so items have to shift toward it.
+  slope: Int = 0,
+  is_in_order: Bool = false,
+}
+
+Stream is Shown {
+  fn text(self) -> Text {
+    order = if @is_in_order { "in order" } else { "shuffled" }
+    "{@layout.name}, {@items} items {order}, {@destinations} destinations, slope {@slope}%"
+  }
+}
+
+fn Stream.draw_eligible(self, edit rng: random.Rng, position: Int) -> Int {
+  last = @destinations - 1
+  match @layout {
+    :scattered => rng.between(0, last)
+    :line => rng.between(max(position - 7, 0), min(position + 7, last))
+    :ring => (position + rng.below(15)) % @destinations
+    :grid => (position + rng.below(4) + rng.below(4) * @destinations.isqrt()) % @destinations
+    :tiers => rng.between(min(position, last - eligible_count), last)
+  }
+}
+
+fn Stream.time_report(self) -> Duration {
+  destinations = List.filled_by(@destinations, at => Destination {
     name: "queue {at}",
-    share: 20 * destination_count + at,
+    share: 100 * @destinations + @slope * at,
   })
 
   var matcher = Matcher.new(destinations, step: 1), rng = random.new(1)
-  for _ in 0..item_count {
-    position = rng.below(destination_count)
+  for at in 0..@items {
+    position = if @is_in_order { at * @destinations / @items } else { rng.below(@destinations) }
     var scores = Scores()
-    while scores.size < eligible_count { scores[destinations[pick(edit rng, position)].name] = 0 }
+    while scores.size < eligible_count {
+      scores[destinations[@draw_eligible(edit rng, position)].name] = 0
+    }
+
     _ = matcher.assign(scores)
   }
 
   start = Clock.monotonic()
   groups = matcher.out_of_reach()
   took = Clock.monotonic() - start
-  Console.print("Found {groups.size} groups in {took}")
+  Console.print("{self}: {groups.size} groups in {took}")
   took
 }
 
-fn main() -> u8 {
-  scattered = time_report((edit rng, _) => rng.below(destination_count))
-  by_territory = time_report((edit rng, position) => {
-    rng.between(max(position - 7, 0), min(position + 7, destination_count - 1))
-  })
+// Returns how many of the streams are too slow. They all have to be the same size.
+fn count_slow(streams: [Stream]) -> Int {
+  usual = Stream { ..streams[0], layout: :scattered, slope: 0, is_in_order: false }.time_report()
+  streams.count(stream => stream.time_report() > usual * most_times_slower)
+}
 
-  if by_territory <= scattered * most_times_slower { 0 } else { 1 }
+fn main() -> u8 {
+  territories = Stream { layout: :line, items: 1_000_000, destinations: 1_000, slope: 5 }
+  var slow = count_slow([territories]), rng = random.new(1)
+  for destinations in [1_000, 4_000] {
+    slow += count_slow(Layout.all.map(layout => Stream {
+      layout,
+      items: 300_000,
+      destinations,
+      slope: [0, 5, 20, 100][rng.below(4)],
+      is_in_order: rng.chance(0.3),
+    }))
+  }
+
+  Console.print("{slow} took more than {most_times_slower} times as long as scattered sets")
+  if slow == 0 { 0 } else { 1 }
 }
