@@ -87,7 +87,9 @@ starting counts can add up to 2^55. Those limits keep the arithmetic exact.
 A matcher keeps a count for each different set of eligible destinations that it has seen. If the
 sets seldom repeat, that grows with the items, so rebuild a long-lived matcher now and then. In
 bench/main.stet, a million items each have their own set of 10 out of 1,000 destinations. Placing
-them takes about a second and 100 MB, and `out_of_reach()` then takes 3 seconds and 800 MB more.
+them takes about a second and 100 MB, and `out_of_reach()` then takes 4 seconds and 400 MB more.
+It takes about as long if the sets are territories or tiers. With 100,000 destinations, it can take
+half a minute.
 
 ## What's proved
 Each of these holds for every input, in calls that don't panic.
@@ -133,18 +135,21 @@ Each of these holds for every input, in calls that don't panic.
 - The search inside `out_of_reach()` isn't proved. Each group that it finds is checked by a function
   that is, and the call panics if one is wrong.
 - Positions and totals inside `assign` and `out_of_reach()`, and counts, which stop at 2^56.
-  `out_of_reach()` also panics if the sets that it has seen have more than about 2^30 members in all.
+  `out_of_reach()` can also panic on so many sets that its search would need tens of GB.
 - A share or a step that's out of range panics where it's passed in.
 
 ## What's only tested
 - That `out_of_reach()` misses nothing, and that some assignment does reach `closest`. It's compared
   with trying every assignment of up to 20 items to four destinations, with caps, carried-over
   counts and refused items, and with trying every group of eight destinations, on up to 2,400 items.
+  Its search is also compared with the graph package's maximum flow, on up to 100 destinations.
 - That shares come close to their targets on random streams in which eligibility varies, and that
   what a full destination can't take is spread in proportion.
 - That the total score is close to the best in hindsight for the same counts. On random streams with
   up to eight destinations, uneven shares and partial eligibility, it's within half a step for each
   item. With a cap at half of a favorite's target, a step of 1 and scores from 0 to 100, it's within
   two points for each item.
+- That `out_of_reach()` is about as quick for territories and tiers as for sets that are drawn at
+  random, with up to 4,000 destinations.
 - The `target` in the standings, the wording of messages, and that a rebuilt matcher goes on making
   the same choices after its first.

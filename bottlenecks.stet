@@ -4,6 +4,8 @@
 // sent, the nodes that the leftovers can still be rerouted to are exactly the ones in a bottleneck.
 
 import graph
+import ./packing { Batch }
+import ./lookup { item_at, id_of }
 
 // A sender has `amount` to send, and may split it among any of its `receivers`, which are positions
 // in the list of receivers.
@@ -53,15 +55,15 @@ fn search(senders: [Sender], room: [Size]) -> List<Bottleneck> {
   is_stuck = stuck_nodes(senders, room)
   var rivals = graph.UnionFind.new()
   for node, sender in senders {
-    if not is_stuck[node] { continue }
+    if not item_at(is_stuck, node) { continue }
     for receiver in sender.receivers {
-      _ = rivals.union(node_id(node), node_id(first_receiver + receiver))
+      _ = rivals.union(id_of(node), id_of(first_receiver + receiver))
     }
   }
 
   var groups = Map<Size, Bottleneck>()
   for node, root in rivals.labels(senders.size + room.size) {
-    if not is_stuck[node] { continue }
+    if not item_at(is_stuck, node) { continue }
     edit group = groups.get_or_insert(root, Bottleneck { senders: [], receivers: [] })
     if node < first_receiver {
       group.senders.push(node)
@@ -73,43 +75,31 @@ fn search(senders: [Sender], room: [Size]) -> List<Bottleneck> {
   groups.values()
 }
 
-fn node_id(node: Int) -> u32 {
-  u32.of(node) else panic("the network had room for every node")
-}
-
 // Sends as much as possible, and says for each node whether the leftovers can be rerouted to it.
+// Packing is quickest when the bins are few, so they're whichever side is smaller.
 fn stuck_nodes(senders: [Sender], room: [Size]) -> List<Bool> {
-  first_receiver = senders.size
-  source = senders.size + room.size
-  sink = source + 1
-  var pipes = Pipes {}
-  for node, sender in senders {
-    pipes.add(source, node, sender.amount)
-
-    // These are too wide to fill, so that a stuck sender's receivers are all stuck too.
-    for receiver in sender.receivers {
-      pipes.add(node, first_receiver + receiver, sender.amount + 1)
-    }
+  if room.size <= senders.size {
+    stuck_with_receivers_as_bins(senders, room)
+  } else {
+    stuck_with_senders_as_bins(senders, room)
   }
-
-  for receiver, amount in room { pipes.add(first_receiver + receiver, sink, amount) }
-  network = graph.Network.from_edges(sink + 1, pipes.edges)
-    else panic("the network has at most 2^30 nodes and edges")
-  network.max_flow(source, sink, pipes.capacities).is_source_side
 }
 
-type Pipes { edges: List<(Int, Int)> = [], capacities: List<u32> = [] }
-  where edges.size == capacities.size
+fn stuck_with_receivers_as_bins(senders: [Sender], room: [Size]) -> List<Bool> {
+  batches = senders.map(sender => Batch { items: sender.amount, bins: sender.receivers })
+  is_stuck = packing.crowded_bins(batches, room)
+  batches.map(batch => batch.items > 0 and batch.bins.all(at => item_at(is_stuck, at))) + is_stuck
+}
 
-// An edge carries at most a u32, so a wider pipe is laid as several edges side by side.
-fn Pipes.add(edit self, from: Int, to: Int, capacity: Int) {
-  var left = capacity
-  while left > 0 {
-    part = u32(min(left, 0xffff_ffff))
-    @edges.push((from, to))
-    @capacities.push(part)
-    left -= part
+// Here each receiver shares out its room, and a sender is stuck if it could be left short.
+fn stuck_with_senders_as_bins(senders: [Sender], room: [Size]) -> List<Bool> {
+  var batches = room.map(items => Batch { items, bins: [] })
+  for node, sender in senders {
+    for receiver in sender.receivers { item_at(edit batches, receiver).bins.push(id_of(node)) }
   }
+
+  is_stuck = packing.short_bins(batches, senders.map(sender => sender.amount))
+  is_stuck + batches.map(batch => batch.bins.any(at => item_at(is_stuck, at)))
 }
 
 // The claims above are written in terms of these definitions, which are never compiled.

@@ -1,3 +1,5 @@
+import random
+
 test "senders that each fit alone can be stuck together" {
   senders = [
     Sender { amount: 6, receivers: [0] },
@@ -41,4 +43,52 @@ test "the check refuses a group that isn't a bottleneck" {
   expect not passes_check(senders, [6, 9], Bottleneck { senders: [0, 1], receivers: [0] })
   expect not passes_check(senders, [6, 9], Bottleneck { senders: [0, 0], receivers: [0] })
   expect not passes_check(senders, [5, 9], Bottleneck { senders: [0], receivers: [0, 2] })
+}
+
+// The plain way to find the stuck nodes, by the graph package's maximum flow.
+fn stuck_by_max_flow(senders: [Sender], room: [Size]) -> List<Bool> {
+  source = senders.size + room.size
+  sink = source + 1
+  var pipes = List<(Int, Int, Int)>()
+  for node, sender in senders {
+    pipes.push((source, node, sender.amount))
+
+    // These are too wide to fill, so that a stuck sender's receivers are all stuck too.
+    for receiver in sender.receivers {
+      pipes.push((node, senders.size + receiver, sender.amount + 1))
+    }
+  }
+
+  for receiver, amount in room { pipes.push((senders.size + receiver, sink, amount)) }
+  network = graph.Network.from_edges(sink + 1, pipes.map(((from, to, _)) => (from, to)))
+    else panic("the network is small")
+  flow = network.max_flow(source, sink, pipes.map(((_, _, capacity)) => u32(capacity)))
+  flow.is_source_side.first_items(source)
+}
+
+type NodeCount = Int where 1 <= it <= 100
+
+test "either side can be the bins, and both agree with a maximum flow" (
+  sender_count: NodeCount,
+  receiver_count: NodeCount,
+  seed: Int,
+) {
+  // Most senders reach a few neighbors, which makes long routes. A few reach so many that they need
+  // a junction. The room is about what's sent, so that some groups are stuck and some aren't.
+  var rng = random.new(seed)
+  most = [1, 5, 200][rng.below(3)]
+  senders = List.filled_by(sender_count, _ => {
+    first = rng.below(receiver_count)
+    width = if rng.chance(0.05) { receiver_count } else { rng.below(5) }
+    Sender {
+      amount: rng.between(0, most),
+      receivers: List.filled_by(width, at => u32((first + at) % receiver_count)),
+    }
+  })
+
+  average = senders.sum(sender => Int(sender.amount)).ceil_div(receiver_count)
+  room = List.filled_by(receiver_count, _ => Size(rng.between(0, 2 * average)))
+  expected = stuck_by_max_flow(senders, room)
+  expect stuck_with_receivers_as_bins(senders, room) == expected
+  expect stuck_with_senders_as_bins(senders, room) == expected
 }

@@ -3,6 +3,7 @@
 part proofs/groups
 
 import ./bottlenecks { Bottleneck, Sender, are_rising_below, is_bottleneck, sum_at }
+import ./lookup { id_of, item_at }
 import ./quotamatch { Destination, Share }
 
 pub type Problem = too_few_eligible | too_many_exclusive
@@ -113,7 +114,7 @@ fn Tally.starved(self, destinations: [Destination], total_share: Share) -> List<
   for set, eligible in @counts.keys() {
     invariant every done in 0..set { asks(senders, sets[done], done) }
 
-    set_id = u32.of(set) else panic("there are fewer than 2^32 sets")
+    set_id = id_of(set)
     for position in eligible {
       invariant senders.size == targets.size,
         every at, sender in senders { sender.amount == targets[at] }
@@ -184,10 +185,6 @@ fn total_at(amounts: [Size], positions: [Int]) -> Size {
 
   total = positions.sum(position => i128(item_at(amounts, position)))
   Size.of(total) else panic("a group's total is at most the number of items")
-}
-
-fn item_at<T>(items: [T], position: Int) -> edit T {
-  items.get(position) else panic("a position comes from the list that it's used in")
 }
 
 // The claims above are written in terms of these definitions, which are never compiled. `names` has

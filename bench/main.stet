@@ -1,5 +1,5 @@
 // Times a million items over a thousand destinations. Each item has its own random set of eligible
-// destinations, which is the worst case for memory and for the report on what's out of reach.
+// destinations, so the sets never repeat. test/report_time.stet times other layouts.
 import quotamatch { Destination, Matcher, Scores }
 import random
 

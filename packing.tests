@@ -1,0 +1,23 @@
+test "a surplus is passed along a chain to the only room, however far that is" {
+  // Each bin shares a batch with the next, and the first has items that can go nowhere else.
+  extra = each(1, 2)
+  var batches = List.filled_by(299, at => Batch { items: 1, bins: [u32(at), u32(at + 1)] })
+  batches.push(Batch { items: extra, bins: [0] })
+  crowded = crowded_bins(batches, List.filled(300, Size(1)))
+  expect crowded == List.filled_by(300, at => at == 0 and extra == 2)
+}
+
+test "a batch that's split among all the bins doesn't give each an exit to every other" {
+  everywhere = Batch { items: 1_000, bins: List.filled_by(500, at => u32(at)) }
+  packing = Packing.best([everywhere], List.filled(500, Size(2)))
+  expect packing.bins.all(bin => bin.surplus == 0)
+  expect packing.bins.sum(bin => bin.exits.size) == 2 * 500
+}
+
+test "a junction's spare item isn't counted" {
+  sizes = List.filled(40, Size(1))
+  items = each(39, 40, 41)
+  everywhere = Batch { items, bins: List.filled_by(40, at => u32(at)) }
+  expect short_bins([everywhere], sizes) == List.filled(40, items < 40)
+  expect crowded_bins([everywhere], sizes) == List.filled(40, items > 40)
+}
