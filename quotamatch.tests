@@ -308,3 +308,17 @@ test "twenty uneven destinations get their shares, when each is eligible only ha
     expect (F64(standing.placed) - standing.target).abs() <= 0.05 * standing.target
   }
 }
+
+// The count that the README says to start a destination with, so that it doesn't have to catch up.
+fn head_start(others: [Destination], share: Share) -> Size {
+  joined = Matcher.new(others + [Destination { name: "new", share }], step: 1)
+  Size(joined.standings()[others.size].target.to_int_clamped(0, 1 << 55))
+}
+
+test "a destination that's added as the README says doesn't take items that it's the worst for" {
+  others = [Destination { name: "a", placed: 10_000 }, Destination { name: "b", placed: 10_000 }]
+  newcomer = Destination { name: "new", placed: head_start(others, 1) }
+  var matcher = Matcher.new(others + [newcomer], step: 1)
+  for _ in 0..200 { _ = send(edit matcher, [("a", 100), ("b", 100), ("new", 0)]) }
+  expect counts(matcher)[2] - newcomer.placed == 0
+}
