@@ -322,3 +322,24 @@ test "a destination that's added as the README says doesn't take items that it's
   for _ in 0..200 { _ = send(edit matcher, [("a", 100), ("b", 100), ("new", 0)]) }
   expect counts(matcher)[2] - newcomer.placed == 0
 }
+
+type Rounds = Int where 0 <= it <= 1_000_000
+
+test "a destination with a head start gets just its share of the next items" (
+  shares: [SmallShare; 4],
+  rounds: Rounds,
+  full_count: SmallCount,
+) {
+  others = List.filled_by(2, at => Destination {
+    name: three_names[at],
+    share: shares[at],
+    placed: shares[at] * rounds,
+  })
+
+  full = Destination { name: "full", share: shares[2], cap: full_count, placed: full_count }
+  newcomer = Destination { name: "new", share: shares[3], placed: head_start(others, shares[3]) }
+  var matcher = Matcher.new(others + [full, newcomer], step: 100)
+  scores = Map.of(matcher.destinations(), each => (each.name, 0))
+  for _ in 0..10 * (shares[0] + shares[1] + shares[3]) { _ = matcher.assign(scores) }
+  expect counts(matcher)[3] - newcomer.placed == 10 * shares[3]
+}
