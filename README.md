@@ -77,8 +77,15 @@ All that's learned is in each destination's `placed` count. Save `matcher.destin
 it to `Matcher.new` to carry on, with other shares, caps or destinations if you like. The new
 matcher's `given_up` and `out_of_reach()` start afresh.
 
-Shortfalls are never forgotten, so a destination that's new or was long ineligible wins nearly all
-that it can until it has caught up. To avoid that, start it with `placed` at its target.
+Shortfalls are never forgotten, so a destination that's new, was long ineligible or has had its
+share raised wins nearly all that it can until it has caught up. To avoid that, start it level with
+the others:
+
+    placed = its share × the others' total count ÷ the others' total share
+
+Leave out of those totals any destination that's full or far behind. The `target` in its standing is
+too low a start, since the start itself raises the targets. A cap counts all of `placed`, so raise
+the cap by as much as you raise the count.
 
 ## Size and limits
 A score can be any Int. The step, and the total of the shares, can be from 1 to 2^32 - 1, and the
@@ -151,5 +158,6 @@ Each of these holds for every input, in calls that don't panic.
   two points for each item.
 - That `out_of_reach()` is about as quick for territories and tiers as for sets that are drawn at
   random, with up to 4,000 destinations.
+- That a destination that's started level with the others gets just its share from then on.
 - The `target` in the standings, the wording of messages, and that a rebuilt matcher goes on making
   the same choices after its first.

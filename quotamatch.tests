@@ -311,8 +311,7 @@ test "twenty uneven destinations get their shares, when each is eligible only ha
 
 // The count that the README says to start a destination with, so that it doesn't have to catch up.
 fn head_start(others: [Destination], share: Share) -> Size {
-  joined = Matcher.new(others + [Destination { name: "new", share }], step: 1)
-  Size(joined.standings()[others.size].target.to_int_clamped(0, 1 << 55))
+  share * others.sum(each => each.placed) / others.sum(each => each.share)
 }
 
 test "a destination that's added as the README says doesn't take items that it's the worst for" {
