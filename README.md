@@ -149,7 +149,8 @@ Each of these holds for every input, in calls that don't panic.
 - That `out_of_reach()` misses nothing, and that some assignment does reach `closest`. It's compared
   with trying every assignment of up to 20 items to four destinations, with caps, carried-over
   counts and refused items, and with trying every group of eight destinations, on up to 2,400 items.
-  Its search is also compared with the graph package's maximum flow, on up to 100 destinations.
+  Its search is also compared with the graph package's maximum flow, on up to 100 destinations, and
+  it finds each of a dozen groups that were planted among 289.
 - That shares come close to their targets on random streams in which eligibility varies, and that
   what a full destination can't take is spread in proportion.
 - That the total score is close to the best in hindsight for the same counts. On random streams with

@@ -288,3 +288,36 @@ test "both numbers in a line are written the same way" {
     "a should get 2,000 items, but 3,000 can go nowhere else",
   ]
 }
+
+test "many large groups that are out of reach are all reported" {
+  // Every target is 10 items. Each team is a chain of neighbors, and each pair shares only 9. The
+  // rest of the items can only go to the head office.
+  teams = List.filled_by(12, team => List.filled_by(2 + 4 * team, at => "{team}/{at}"))
+  names = teams.flat_map(team => team) + ["head office"]
+  var matcher = Matcher.new(names.map(name => Destination { name }), step: 1)
+  for team in teams {
+    for at in 1..team.size {
+      for _ in 0..9 {
+        _ = matcher.assign(Scores.of_pairs([(team[at - 1], 0), (team[at], 0)]))
+      }
+    }
+  }
+
+  rest = Size(10 * names.size - matcher.placed)
+  for _ in 0..rest { _ = matcher.assign(Scores.of_pairs([("head office", 0)])) }
+  starved = teams.map(team => OutOfReach {
+    problem: :too_few_eligible,
+    destinations: team,
+    target: 10 * team.size,
+    closest: 9 * (team.size - 1),
+  })
+
+  flooded = OutOfReach {
+    problem: :too_many_exclusive,
+    destinations: ["head office"],
+    target: 10,
+    closest: rest,
+  }
+
+  expect matcher.out_of_reach() == starved + [flooded]
+}
