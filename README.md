@@ -55,6 +55,10 @@ to 100. Multiply coarser scores, such as one to five stars, by 25 first. With eq
 favorite that leads by 30 points stays about 30 ÷ step items ahead, however many arrive. So a larger
 step keeps closer to the targets, which matters if there are few items, and gives up more score.
 
+A destination that's full or seldom eligible still counts in the average share. If its share is
+large, the others act as if the step were larger, and give up more score. Beside an idle share of
+28, two shares of 1 act as if it were ten times as large.
+
 The score *given up* is how much higher the best eligible destination with room scored. A better one
 that was full doesn't count, since the cap cost that score and balance didn't.
 
@@ -153,10 +157,11 @@ Each of these holds for every input, in calls that don't panic.
   it finds each of a dozen groups that were planted among 289.
 - That shares come close to their targets on random streams in which eligibility varies, and that
   what a full destination can't take is spread in proportion.
-- That the total score is close to the best in hindsight for the same counts. On random streams with
-  up to eight destinations, uneven shares and partial eligibility, it's within half a step for each
-  item. With a cap at half of a favorite's target, a step of 1 and scores from 0 to 100, it's within
-  two points for each item.
+- That the total score is close to the best in hindsight for the same counts. On a few random
+  streams with up to eight destinations, uneven shares and partial eligibility, it's within half a
+  step for each item. With three equal shares, a cap at half of the favorite's target, a step of 1
+  and scores from 0 to 100, it's within two points for each item. Neither is a limit: where most of
+  the share belongs to a destination that fills early, the loss can be six points for each item.
 - That `out_of_reach()` is about as quick for territories and tiers as for sets that are drawn at
   random, with up to 4,000 destinations.
 - That a destination that's started level with the others gets just its share from then on.

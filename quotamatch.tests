@@ -342,3 +342,15 @@ test "a destination with a head start gets just its share of the next items" (
   for _ in 0..10 * (shares[0] + shares[1] + shares[3]) { _ = matcher.assign(scores) }
   expect counts(matcher)[3] - newcomer.placed == 10 * shares[3]
 }
+
+test "a large share that's never used makes the step larger for the others" (
+  items: List<(Points, Points)>,
+) {
+  // The idle destination raises the average share from 1 to 10.
+  pair = [Destination { name: "a" }, Destination { name: "b" }]
+  var crowded = Matcher.new(pair + [Destination { name: "idle", share: 28, cap: 0 }], step: 1)
+  var alone = Matcher.new(pair, step: 10)
+  for (a, b) in items {
+    expect send(edit crowded, [("a", a), ("b", b)]) == send(edit alone, [("a", a), ("b", b)])
+  }
+}
