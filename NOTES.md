@@ -4,12 +4,25 @@
 - **What does a cap count?** The spec doesn't say that items ever leave. A cap counts all that a
   destination has been given.
 - **What are the targets shares of?** Of all the items placed so far, and not of a recent window. So
-  a destination that was ineligible for a while is favored afterward, until it has caught up.
-- **Should the report on what's out of reach allow for caps and carried-over counts?** The spec
-  speaks only of eligibility, so the targets in rule 7 are shares of the items that this matcher has
-  seen, and its assignments ignore caps. So an empty report doesn't mean that the caps allow the
-  targets. And a rebuilt matcher can report a target that its standings show as met, when the new
-  items only made up for the counts that were carried over.
+  a destination that was ineligible for a while is favored afterward, until it has caught up. A
+  change of shares applies to the past too: going from 50/50 to 55/45 after 100,000 items sends the
+  next 11,000 one way, whatever they score. `Matcher.new` could level the counts instead.
+- **Should the report on what's out of reach allow for caps?** The spec speaks only of eligibility,
+  so the assignments in rule 7 ignore caps, and its targets count items that went unplaced. An empty
+  report doesn't mean that the caps allow the targets. And if a and b have both filled equal caps of
+  100, 900 more items for a alone bring "b should get 550 items, but can get at most 100". Counting
+  only placed items would end that, but would sometimes blame eligibility for a cap.
+- **Should the report survive a rebuild?** The targets in rule 7 are shares of the items that this
+  matcher has seen. So a rebuilt matcher is silent about a shortfall from before, and one that's
+  rebuilt for each request never reports anything useful. It can also report a target that its
+  standings show as met. Carrying the report over would mean saving the tally of eligible sets too.
+- **Should a member of a group get its own line in the report?** A destination that was eligible for
+  1 item of its 100 can show only as "small + big should get 550 items, but can get at most 450".
+- **Should a full destination still count in the average share?** It does, so a large one makes the
+  step larger for the others, and that costs score. Leaving it out would move every handicap when it
+  fills.
+- **Should a cap below the target be paced?** It isn't, so it fills early, which has cost up to six
+  points for each item. Pacing would need the number of items to expect.
 
 ## Rules that must always hold
 1. An item goes to the eligible destination with room that has the highest adjusted score. It's

@@ -74,7 +74,11 @@ assignment could have served, whatever the scores and caps.
 - `:too_many_exclusive`, as in "Cy should get 50 items, but 70 can go nowhere else".
 
 One cause often shows as both. A miss that's only rounding isn't reported, and nor is one that a cap
-causes, which `standings()` shows.
+causes, which `standings()` shows. A group's line doesn't say which of its members are worst off.
+
+The report's targets are shares of the items that this matcher has seen, including those that found
+every destination full. The standings' are shares of the items placed, including carried-over ones.
+So after a cap fills or a rebuild, either can show a miss that the other doesn't.
 
 ## Carrying on, and changing the destinations
 All that's learned is in each destination's `placed` count. Save `matcher.destinations()` and pass
@@ -138,9 +142,9 @@ Each of these holds for every input, in calls that don't panic.
 **The report on what's out of reach**
 - Each item that has an eligible destination is tallied once, for just those destinations, even if
   they're all full. Refused items and carried-over counts aren't tallied.
-- A group that's reported really is out of reach. Its `target` is right, and no assignment of the
-  tallied items gets closer to it than `closest`. This rests on a check that runs on every call (see
-  below). It doesn't show that a group is ever reported, which is only tested.
+- A group that's reported really is out of reach. Its `target` is its share of the tallied items,
+  and no assignment of them gets closer to it than `closest`. This rests on a check that runs on
+  every call (see below). It doesn't show that a group is ever reported, which is only tested.
 
 ## What's checked as it runs
 - The search inside `out_of_reach()` isn't proved. Each group that it finds is checked by a function
