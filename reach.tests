@@ -42,13 +42,85 @@ test "a target comes back within reach when the items change" {
   expect report([1, 1], [("a", 10), ("ab", 10)]).is_empty()
 }
 
-test "eligibility isn't blamed for a cap" {
-  var matcher = Matcher.new([Destination { name: "a", cap: 1 }, Destination { name: "b" }], step: 1)
-  for name in ["a", "b"] {
-    for _ in 0..10 { _ = matcher.assign(Map.of_pairs([(name, 0)])) }
+// A batch is the eligible names, with spaces between them, and a number of items. The report has to
+// be the same whichever batch comes first, and whoever scores best.
+fn lines_for(team: [Destination], batches: [(Str, Int)]) -> List<Text> {
+  var matcher = Matcher.new(team, step: 1)
+  favorite = team[each(0..team.size)].name
+  ordered = if each(true, false) { copy batches } else { batches.reversed() }
+  for (names, count) in ordered {
+    scores = Map.of(names.words().list(), name => ("{name}", if name == favorite { 99 } else { 0 }))
+    for _ in 0..count { _ = matcher.assign(scores) }
   }
 
-  expect matcher.placed == 11 and matcher.out_of_reach().is_empty()
+  lines(matcher.out_of_reach())
+}
+
+const with_part_timer: List<Destination> = [
+  Destination { name: "Ana", cap: 50 },
+  Destination { name: "Ben" },
+  Destination { name: "Cy" },
+]
+
+test "someone who's eligible for enough to fill their cap isn't reported" {
+  expect lines_for(with_part_timer, [("Ana Ben Cy", 100), ("Ben Cy", 800)]).is_empty()
+}
+
+test "someone who can't fill their cap is short of the cap, and the others share the rest" {
+  expect lines_for(with_part_timer, [("Ana Ben Cy", 30), ("Ben Cy", 871)]) == [
+    "Ana should get 50 items, but can get at most 30",
+    "Ben + Cy should get 852 items, but 871 can go nowhere else",
+  ]
+}
+
+const capped_pair: List<Destination> = [
+  Destination { name: "a", cap: 100 },
+  Destination { name: "b", cap: 100 },
+]
+
+test "a team that's simply full isn't reported" {
+  expect lines_for(capped_pair, [("a b", 200), ("a", 900)]).is_empty()
+}
+
+test "with more items than the team has room for, only a cap that can't be filled is reported" {
+  expect lines_for(capped_pair, [("a b", 40), ("a", 900)])
+    == ["b should get 100 items, but can get at most 40"]
+}
+
+test "a team with just enough room for the items isn't simply full" {
+  expect lines_for(capped_pair, [("a b", 40), ("a", 160)]) == [
+    "b should get 100 items, but can get at most 40",
+    "a should get 100 items, but 160 can go nowhere else",
+  ]
+}
+
+test "a starting count uses up room, and what's left over can fill another cap" {
+  team = [
+    Destination { name: "a", cap: 30, placed: 20 },
+    Destination { name: "b", cap: 40 },
+    Destination { name: "c" },
+  ]
+
+  expect lines_for(team, [("a b", 55), ("a b c", 45)]) == [
+    "c should get 50 items, but can get at most 45",
+    "a + b should get 50 items, but 55 can go nowhere else",
+  ]
+}
+
+const one_capped: List<Destination> = [
+  Destination { name: "a", cap: 10 },
+  Destination { name: "b" },
+]
+
+test "eligibility isn't blamed for a cap" {
+  expect lines_for(one_capped, [("a b", 200)]).is_empty()
+}
+
+test "items that only a full destination was eligible for are reported" {
+  expect lines_for(one_capped, [("a", 100), ("b", 100)]) == [
+    "b should get 190 items, but can get at most 100",
+    "a should get 10 items, but 100 can go nowhere else",
+  ]
 }
 
 // The counts that the destinations could end up with, found by trying every assignment.
@@ -256,8 +328,8 @@ test "an item whose destinations were all full is in the report, though it isn't
 
   expect matcher.standings().all(standing => standing.target == 0.0)
   expect lines(matcher.out_of_reach()) == [
-    "b should get 5 items, but can get at most 0",
-    "a should get 5 items, but 10 can go nowhere else",
+    "b should get 10 items, but can get at most 0",
+    "a should get 0 items, but 10 can go nowhere else",
   ]
 }
 
