@@ -192,3 +192,32 @@ pub spec fn misses(choices: [Text], found: OutOfReach, destinations: [Destinatio
       })
   }
 }
+
+// The report never says that anyone should get more than their cap has room for, whatever items
+// have arrived.
+pub fn report_stays_within_caps(
+  destinations: [Destination],
+  step: Step,
+  items: [Scores],
+) -> List<OutOfReach> {
+  proved require is_valid_setup(destinations)
+  claim succeeds and every found in result { has_room_for(found, destinations) }
+
+  var matcher = Matcher.new(destinations, step)
+  for scores in items {
+    _ = matcher.assign(scores) catch _ { continue }
+  }
+
+  matcher.out_of_reach()
+}
+
+// Whether the group's caps, less the counts that it started with, leave room for its target.
+pub spec fn has_room_for(found: OutOfReach, destinations: [Destination]) -> Bool {
+  (any each in destinations { found.destinations.has(each.name) and each.cap is none })
+    or found.target
+      <= destinations.sum(each => if found.destinations.has(each.name) and each.cap is some(cap) {
+        cap - each.placed
+      } else {
+        0
+      })
+}

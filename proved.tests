@@ -74,3 +74,12 @@ test "the best assignment comes just as close as the report says" {
     OutOfReach { problem: :too_many_exclusive, destinations: ["b"], target: 5, closest: 8 },
   ]
 }
+
+test "a destination that's never eligible is short of just what its cap has room for" {
+  destinations = [Destination { name: "a", cap: 5, placed: 2 }, Destination { name: "b" }]
+  items = List.filled(20, Scores.of_pairs([("b", 0)])) + [Scores.of_pairs([("unknown", 0)])]
+  expect report_stays_within_caps(destinations, 1, items) == [
+    OutOfReach { problem: :too_few_eligible, destinations: ["a"], target: 3, closest: 0 },
+    OutOfReach { problem: :too_many_exclusive, destinations: ["b"], target: 17, closest: 20 },
+  ]
+}

@@ -2,9 +2,14 @@ import ./quotamatch { Matcher, Scores, UnknownDestination }
 
 // Each destination is named by a letter. A batch is the eligible letters and a number of items.
 fn report(shares: [Int], batches: [(Str, Int)]) -> List<OutOfReach> {
-  destinations =
-    List.filled_by(shares.size, at => Destination { name: letter(at), share: shares[at] })
-  var matcher = Matcher.new(destinations, step: 1)
+  report_for(
+    List.filled_by(shares.size, at => Destination { name: letter(at), share: shares[at] }),
+    batches,
+  )
+}
+
+fn report_for(team: [Destination], batches: [(Str, Int)]) -> List<OutOfReach> {
+  var matcher = Matcher.new(team, step: 1)
   for (letters, count) in batches {
     scores = Map.of(letters.char_list(), name => ("{name}", 0))
     for _ in 0..count { _ = matcher.assign(scores) }
@@ -123,6 +128,35 @@ test "items that only a full destination was eligible for are reported" {
   ]
 }
 
+// Each destination's target, rounded down and rounded up.
+data Targets { low: List<Int>, high: List<Int>, is_team_full: Bool }
+
+// The plain way to find the targets, which fills one cap at a time.
+fn targets_by_hand(team: [Destination], total: Int) -> Targets {
+  rooms = team.map(each => each.cap.map(cap => cap - each.placed))
+  if rooms.all(room => room is not none) and rooms.filter_map(room => room).sum() < total {
+    all_room = rooms.filter_map(room => room)
+    return Targets { low: all_room, high: all_room, is_team_full: true }
+  }
+
+  var low = List.filled(team.size, 0), high = List.filled(team.size, 0)
+  var open = List.filled_by(team.size, at => Int(at)), left = total
+  loop {
+    shares = open.sum(at => Int(team[at].share))
+    for at in open {
+      low[at] = (left * team[at].share).floor_div(shares)
+      high[at] = (left * team[at].share).ceil_div(shares)
+    }
+
+    over = open.find_where(at => rooms[at] is some(room) and high[at] > room)
+      else return Targets { low, high, is_team_full: false }
+    filled = open.remove(over)
+    low[filled] = rooms[filled] else panic("only a cap can be filled")
+    high[filled] = low[filled]
+    left -= low[filled]
+  }
+}
+
 // The counts that the destinations could end up with, found by trying every assignment.
 fn possible_counts(size: Size, items: [Text]) -> Set<List<Int>> {
   var possible = Set.of([List.filled(size, 0)])
@@ -156,12 +190,17 @@ fn letters_of(subset: Int) -> Text {
 }
 
 // Each of the items is the letters that were eligible for it.
-fn check_against_every_assignment(found: [OutOfReach], shares: [SmallShare; 4], items: [Text]) {
+fn check_against_every_assignment(found: [OutOfReach], team: [Destination], items: [Text]) {
   possible = possible_counts(4, items).keys()
-  low = positions.map(at => (items.size * shares[at]).floor_div(shares.sum(share => Int(share))))
-  high = positions.map(at => (items.size * shares[at]).ceil_div(shares.sum(share => Int(share))))
-  expect found.is_empty()
-    == possible.any(counts => positions.all(at => low[at] <= counts[at] <= high[at]))
+  Targets { low, high, is_team_full } = targets_by_hand(team, items.size)
+
+  // What's sent to a destination beyond its cap is unplaced, which only a full team may allow.
+  caps = team.map(each => each.cap.map(cap => Int(cap)) else Int.max_value())
+  expect found.is_empty() == possible.any(sent => {
+    kept = positions.map(at => min(sent[at], caps[at] - team[at].placed))
+    (kept == sent or positions.all(at => team[at].placed + kept[at] == caps[at]))
+      and positions.all(at => low[at] <= kept[at] <= high[at])
+  })
 
   for group in found {
     members = positions.filter(at => group.destinations.has(letter(at)))
@@ -183,8 +222,9 @@ fn check_against_every_assignment(found: [OutOfReach], shares: [SmallShare; 4], 
   flooded = found.filter(group => group.problem == :too_many_exclusive)
   expect starved.sum(group => group.target - group.closest)
     == possible.map(counts => positions.sum(at => max(low[at] - counts[at], 0))).min()
+  least_excess = possible.map(counts => positions.sum(at => max(counts[at] - high[at], 0))).min()
   expect flooded.sum(group => group.closest - group.target)
-    == possible.map(counts => positions.sum(at => max(counts[at] - high[at], 0))).min()
+    == if is_team_full { 0 } else { least_excess }
 }
 
 test "the report agrees with trying every assignment" (
@@ -192,14 +232,15 @@ test "the report agrees with trying every assignment" (
   batches: [(Subset, Repeats); 5],
 ) {
   items = batches.flat_map(((subset, repeats)) => List.filled(repeats, letters_of(subset)))
-  found = report(shares.map(share => Int(share)), items.map(item => (item[..], 1)))
-  check_against_every_assignment(found, shares, items)
+  team = positions.map(at => Destination { name: letter(at), share: shares[at] })
+  check_against_every_assignment(report_for(team, items.map(item => (item[..], 1))), team, items)
 }
 
 type SmallCount = Int where 0 <= it <= 3
+type SmallRoom = Int where 0 <= it <= 6
 
 // `room` is how far the cap is above the count that's carried over.
-data Start { share: SmallShare, carried_over: SmallCount, room: SmallCount? }
+data Start { share: SmallShare, carried_over: SmallCount, room: SmallRoom? }
 
 // What else happens before each item of a batch.
 type Extra = nothing | preview | refused_item | empty_item | report
@@ -212,14 +253,12 @@ data Batch {
   extra: Extra,
 }
 
-fn matcher_from(starts: [Start; 4]) -> Matcher {
-  destinations = positions.map(at => {
+fn team_from(starts: [Start; 4]) -> List<Destination> {
+  positions.map(at => {
     start = starts[at]
     cap = start.room.map(room => Size(start.carried_over + room))
     Destination { name: letter(at), share: start.share, cap, placed: start.carried_over }
   })
-
-  Matcher.new(destinations, step: 1)
 }
 
 fn Batch.scores(self) -> Scores {
@@ -228,11 +267,12 @@ fn Batch.scores(self) -> Scores {
   Map.of(names, name => (name, if name == letter(@favorite) { 9 } else { 0 }))
 }
 
-test "caps, carried-over counts, scores and refused items don't disturb the report" (
+test "the report allows for caps and starting counts, but not for scores or refused items" (
   starts: [Start; 4],
   batches: [Batch; 5],
 ) {
-  var matcher = matcher_from(starts), items = List<Text>()
+  team = team_from(starts)
+  var matcher = Matcher.new(team, step: 1), items = List<Text>()
   for batch in batches {
     for _ in 0..batch.repeats {
       match batch.extra {
@@ -252,18 +292,21 @@ test "caps, carried-over counts, scores and refused items don't disturb the repo
     }
   }
 
-  shares = [starts[0].share, starts[1].share, starts[2].share, starts[3].share]
-  check_against_every_assignment(matcher.out_of_reach(), shares, items)
+  check_against_every_assignment(matcher.out_of_reach(), team, items)
 }
 
 type WideShare = Int where 1 <= it <= 500_000_000
 type WideSubset = Int where 1 <= it <= 255
 type ManyRepeats = Int where 0 <= it <= 200
 
+type Capped = nobody | a_few | everybody
+
 // There are too many items here to try every assignment, so this tries every group of destinations.
 // By Hall's theorem, the best assignment misses by just as much as the worst group does.
 test "the report agrees with trying every group of eight destinations" (
   shares: [WideShare; 8],
+  capped: Capped,
+  caps: [(Bool, ManyRepeats); 8],
   batches: [(WideSubset, WideSubset, ManyRepeats); 12],
 ) {
   // Two masks make small sets, which are the ones that form separate bottlenecks.
@@ -272,18 +315,19 @@ test "the report agrees with trying every group of eight destinations" (
     .filter(((set, _)) => set != 0)
   all = List.filled_by(8, at => Int(at))
   names = sets.map(((set, _)) => all.filter(at => is_member(set, at)).map(letter).join(""))
-  found = report(
-    shares.map(share => Int(share)),
-    List.filled_by(sets.size, at => (names[at][..], sets[at].1)),
-  )
+  team = all.map(at => Destination {
+    name: letter(at),
+    share: shares[at],
+    cap: if capped == :everybody or (capped == :a_few and caps[at].0) { caps[at].1 } else { none },
+  })
 
-  total = sets.sum(((_, count)) => count)
-  total_share = shares.sum(share => Int(share))
+  found = report_for(team, List.filled_by(sets.size, at => (names[at][..], sets[at].1)))
+  targets = targets_by_hand(team, sets.sum(((_, count)) => count))
   var worst_shortfall = 0, worst_excess = 0
   for group in 1..256 {
     members = all.filter(at => is_member(group, at))
-    low = members.sum(at => (total * shares[at]).floor_div(total_share))
-    high = members.sum(at => (total * shares[at]).ceil_div(total_share))
+    low = members.sum(at => targets.low[at])
+    high = members.sum(at => targets.high[at])
     most = sets.sum(((set, count)) => if (set & group) != 0 { count } else { 0 })
     fewest = sets.sum(((set, count)) => if (set & group) == set { count } else { 0 })
     worst_shortfall = max(worst_shortfall, low - most)
@@ -298,7 +342,8 @@ test "the report agrees with trying every group of eight destinations" (
   starved = found.filter(group => group.problem == :too_few_eligible)
   flooded = found.filter(group => group.problem == :too_many_exclusive)
   expect starved.sum(group => group.target - group.closest) == worst_shortfall
-  expect flooded.sum(group => group.closest - group.target) == worst_excess
+  expect flooded.sum(group => group.closest - group.target)
+    == if targets.is_team_full { 0 } else { worst_excess }
 }
 
 test "a report on billions of items is exact to the item" {
