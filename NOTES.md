@@ -7,11 +7,6 @@
   a destination that was ineligible for a while is favored afterward, until it has caught up. A
   change of shares applies to the past too: going from 50/50 to 55/45 after 100,000 items sends the
   next 11,000 one way, whatever they score. `Matcher.new` could level the counts instead.
-- **Should the report on what's out of reach allow for caps?** The spec speaks only of eligibility,
-  so the assignments in rule 7 ignore caps, and its targets count items that went unplaced. An empty
-  report doesn't mean that the caps allow the targets. And if a and b have both filled equal caps of
-  100, 900 more items for a alone bring "b should get 550 items, but can get at most 100". Counting
-  only placed items would end that, but would sometimes blame eligibility for a cap.
 - **Should the report survive a rebuild?** The targets in rule 7 are shares of the items that this
   matcher has seen. So a rebuilt matcher is silent about a shortfall from before, and one that's
   rebuilt for each request never reports anything useful. It can also report a target that its
@@ -33,8 +28,10 @@
 5. A favorite isn't swamped: while another destination could take its items, it gets only a bounded
    number of items ahead.
 6. The score reported as given up is what the item really lost to balancing.
-7. A target is reported as out of reach only if no assignment could have met it, and if nothing is
-   reported, some assignment could have met them all.
+7. A target is reported as out of reach only if no assignment could have met it. If nothing is
+   reported, some assignment within the caps could have met them all, leaving items unplaced only if
+   the whole team is full.
+8. The report never says that anyone should get more than their cap has room for.
 
 ## Other rules
 - A share can't be zero. To pause a destination, leave it out of the scores, or set its cap to its
@@ -42,5 +39,5 @@
 - Items that one destination can't take are spread over the others in proportion to their shares.
 - An unplaced item moves no handicap, and isn't kept to be tried again.
 - The report on what's out of reach counts an item whose eligible destinations were all full, but
-  not one that had none. So its targets can be higher than those in the standings.
+  not one that had none.
 - Names are compared exactly, so "Ana" and "ana" are two destinations.

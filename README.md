@@ -68,17 +68,28 @@ roughly how many items to expect, lower the share to match the cap.
 
 ## Targets that are out of reach
 `out_of_reach()` looks at who was eligible for each item so far, and returns the groups that no
-assignment could have served, whatever the scores and caps.
+assignment could have served, whatever the scores.
 - `:too_few_eligible`, as in "Ana + Ben should get 50 items, but can get at most 30". Two people who
   depend on the same few items are reported, even if either could meet their target alone.
 - `:too_many_exclusive`, as in "Cy should get 50 items, but 70 can go nowhere else".
 
-One cause often shows as both. A miss that's only rounding isn't reported, and nor is one that a cap
-causes, which `standings()` shows. A group's line doesn't say which of its members are worst off.
+One cause often shows as both. A miss that's only rounding isn't reported. A group's line doesn't
+say which of its members are worst off.
 
-The report's targets are shares of the items that this matcher has seen, including those that found
-every destination full. The standings' are shares of the items placed, including carried-over ones.
-So after a cap fills or a rebuild, either can show a miss that the other doesn't.
+The report's targets allow for caps. A destination's *room* is its cap less the count that it
+started with in this matcher, and is unlimited if it has no cap.
+- The items that this matcher has seen are divided by share, including those that found every
+  eligible destination full. A destination whose exact part is more than its room has its room as
+  its target. What's left is divided again among the others, until no part is more than its room.
+- Only then is each target rounded: down for `:too_few_eligible`, and up for `:too_many_exclusive`.
+- If there are more items than the whole team has room for, each target is its room, and there are
+  no `:too_many_exclusive` lines. The team is simply full.
+
+So with equal shares and 900 leads, Ana's cap of 50 gives her a target of 50, and Ben and Cy 425
+each. She's reported as short only if she was eligible for fewer than 50.
+
+The standings' targets are plain shares of all the items placed, including carried-over ones. So
+after a cap fills or a rebuild, either can show a miss that the other doesn't.
 
 ## Carrying on, and changing the destinations
 All that's learned is in each destination's `placed` count. Save `matcher.destinations()` and pass
@@ -142,9 +153,14 @@ Each of these holds for every input, in calls that don't panic.
 **The report on what's out of reach**
 - Each item that has an eligible destination is tallied once, for just those destinations, even if
   they're all full. Refused items and carried-over counts aren't tallied.
-- A group that's reported really is out of reach. Its `target` is its share of the tallied items,
-  and no assignment of them gets closer to it than `closest`. This rests on a check that runs on
-  every call (see below). It doesn't show that a group is ever reported, which is only tested.
+- Before it's rounded, each target is the same number of items for each share, or the destination's
+  room if that's less. They add up to the tallied items, unless the team has no room for that many.
+  Then each is its room, and no line is `:too_many_exclusive`.
+- No line asks for more than its destinations have room for.
+- A group that's reported really is out of reach. Its `target` is the total of its members' rounded
+  targets, and no assignment of the tallied items gets closer to it than `closest`. This rests on a
+  check that runs on every call (see below). It doesn't show that a group is ever reported, which is
+  only tested.
 
 ## What's checked as it runs
 - The search inside `out_of_reach()` isn't proved. Each group that it finds is checked by a function
@@ -154,11 +170,12 @@ Each of these holds for every input, in calls that don't panic.
 - A share or a step that's out of range panics where it's passed in.
 
 ## What's only tested
-- That `out_of_reach()` misses nothing, and that some assignment does reach `closest`. It's compared
+- That `out_of_reach()` misses nothing, so that an empty report means that the targets could have
+  been met within the caps, and that some assignment does reach `closest`, caps aside. It's compared
   with trying every assignment of up to 20 items to four destinations, with caps, carried-over
-  counts and refused items, and with trying every group of eight destinations, on up to 2,400 items.
-  Its search is also compared with the graph package's maximum flow, on up to 100 destinations, and
-  it finds each of a dozen groups that were planted among 289.
+  counts and refused items, and with trying every group of eight destinations, with caps and up to
+  2,400 items. Its search is also compared with the graph package's maximum flow, on up to 100
+  destinations, and it finds each of a dozen groups that were planted among 289.
 - That shares come close to their targets on random streams in which eligibility varies, and that
   what a full destination can't take is spread in proportion.
 - That the total score is close to the best in hindsight for the same counts. On a few random

@@ -1,8 +1,10 @@
 // Laws about several calls. This file is only here for its proofs, and users can't import it.
+import ./division { Division, divide }
 import ./quotamatch {
   Destination, Matcher, OutOfReach, Step, is_valid_setup, Outcome, Scores, higher_is_within_lead,
   is_rivaled, one_more_stays_close, starts_balanced, stays_balanced, balanced_is_near_target,
 }
+import ./reach { has_room_for }
 
 // Adding the same whole number to all of an item's scores changes neither where it goes nor the
 // score given up. The two items may list their destinations in different orders.
@@ -148,11 +150,13 @@ pub fn no_assignment_beats_the_report(
   }
 
   proved require every at, scores in items { scores.has(choices[at]) }
-  claim succeeds and every found in result { misses(choices, found, destinations) }
+  claim succeeds and every found in result {
+    misses(choices, found, destinations, divide(items.size, destinations))
+  }
 
   var matcher = Matcher.new(destinations, step)
   for at, scores in items {
-    invariant matcher.has_shares_of(destinations), matcher.items_seen() == at
+    invariant matcher.started_with(destinations), matcher.items_seen() == at
     invariant every group: List<Text> {
       matcher.items_only_for(group)
         <= choices[..at].count(name => group.has(name))
@@ -163,8 +167,10 @@ pub fn no_assignment_beats_the_report(
   }
 
   report = matcher.out_of_reach()
-  prove matcher.destinations().map(each => each.name) == matcher.names()
-  prove every found in report { misses(choices, found, destinations) } by {
+  prove destinations.map(each => each.name) == matcher.names()
+  prove every found in report {
+    misses(choices, found, destinations, divide(items.size, destinations))
+  } by {
     prove matcher.items_only_for(found.destinations)
       <= choices.count(name => found.destinations.has(name))
       <= matcher.items_eligible_for(found.destinations)
@@ -174,19 +180,23 @@ pub fn no_assignment_beats_the_report(
 }
 
 // Whether this assignment misses the group's target, and comes no closer than the report says.
-pub spec fn misses(choices: [Text], found: OutOfReach, destinations: [Destination]) -> Bool {
+pub spec fn misses(
+  choices: [Text],
+  found: OutOfReach,
+  destinations: [Destination],
+  division: Division,
+) -> Bool {
   given = choices.count(name => found.destinations.has(name))
-  total_share = max(destinations.sum(each => each.share), 1)
   match found.problem {
     :too_few_eligible => given <= found.closest < found.target
       and found.target == destinations.sum(each => if found.destinations.has(each.name) {
-        (choices.size * each.share).floor_div(total_share)
+        division.low(each)
       } else {
         0
       })
     :too_many_exclusive => given >= found.closest > found.target
       and found.target == destinations.sum(each => if found.destinations.has(each.name) {
-        (choices.size * each.share).ceil_div(total_share)
+        division.high(each)
       } else {
         0
       })
@@ -205,19 +215,10 @@ pub fn report_stays_within_caps(
 
   var matcher = Matcher.new(destinations, step)
   for scores in items {
+    invariant matcher.started_with(destinations)
+
     _ = matcher.assign(scores) catch _ { continue }
   }
 
   matcher.out_of_reach()
-}
-
-// Whether the group's caps, less the counts that it started with, leave room for its target.
-pub spec fn has_room_for(found: OutOfReach, destinations: [Destination]) -> Bool {
-  (any each in destinations { found.destinations.has(each.name) and each.cap is none })
-    or found.target
-      <= destinations.sum(each => if found.destinations.has(each.name) and each.cap is some(cap) {
-        cap - each.placed
-      } else {
-        0
-      })
 }

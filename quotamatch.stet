@@ -9,6 +9,7 @@ pub module
 
 part proofs/lead, proofs/targets
 
+import ./division { divide, is_too_many }
 import ./reach
 
 must only panic explicitly
@@ -98,6 +99,8 @@ pub type Matcher {
   // The score given up for balance, over all the items that this matcher has placed.
   pub readonly given_up: i128 = 0,
   arrivals: reach.Tally,
+  // The destinations with the counts that they started with, which the report's targets allow for.
+  at_start: List<Destination>,
 } where 1 <= by_name.size <= total_share
   // Hard caps are never exceeded.
   claim every _, destination in @by_name {
@@ -106,6 +109,7 @@ pub type Matcher {
 
   // A name in an item's scores means the destination that was given with that name.
   claim every name, destination in @by_name { destination.name == name }
+  claim @at_start.map(destination => destination.name) == @by_name.keys()
 
   // The totals agree with the destinations, so no item is lost or counted twice.
   claim @placed == @by_name.values().sum(destination => destination.placed)
@@ -126,7 +130,9 @@ pub fn Matcher.new(destinations: [Destination], step: Step) -> Matcher fails Set
     result.destinations() == destinations and result.step == step and result.given_up == 0
   }
 
-  // Counts that are carried over are no part of the report on what's out of reach.
+  // Counts that are carried over use up room, but they aren't among the items in the report on
+  // what's out of reach.
+  claim if succeeds { result.started_with(destinations) }
   claim if succeeds {
     result.items_seen() == 0 and every group: List<Text> {
       result.items_eligible_for(group) == 0 and result.items_only_for(group) == 0
@@ -146,7 +152,14 @@ pub fn Matcher.new(destinations: [Destination], step: Step) -> Matcher fails Set
     by_name[name] = destination
   }
 
-  Matcher { by_name, step, total_share, placed, arrivals: reach.Tally.new() }
+  Matcher {
+    by_name,
+    step,
+    total_share,
+    placed,
+    arrivals: reach.Tally.new(),
+    at_start: destinations,
+  }
 }
 
 // The destinations as they stand now, in the order that they were given. They hold all that has
@@ -282,6 +295,7 @@ pub fn Matcher.assign(edit self, scores: Scores) -> Outcome fails UnknownDestina
 
   // The destinations stay in the order that they were given.
   claim @names() == (old self).names()
+  claim @at_start == old @at_start
 
   outcome = @preview(scores)
   @arrivals.add(
@@ -296,15 +310,25 @@ pub fn Matcher.assign(edit self, scores: Scores) -> Outcome fails UnknownDestina
   outcome
 }
 
-// The targets that eligibility has ruled out, for the items that this matcher has seen. Scores and
-// caps play no part. It's empty if those items could have been assigned so that each destination
-// got its share of them, rounded up or down.
+// The targets that eligibility has ruled out, for the items that this matcher has seen. A target is
+// a share of those items, but no more than the room that the destination started with, and what
+// doesn't fit is shared among the others. It's empty if those items could have been assigned so
+// that each destination got its target, rounded up or down. Scores play no part.
 //
 // This solves two flow problems, so call it for a report, and not for each item.
 pub fn Matcher.out_of_reach(self) -> List<OutOfReach> {
-  claim every found in result { @arrivals.bears_out(found, @by_name.values(), @total_share) }
+  claim every found in result {
+    @arrivals.bears_out(found, @at_start, divide(@arrivals.total, @at_start))
+  }
 
-  @arrivals.out_of_reach(@destinations(), @total_share)
+  claim every found in result { reach.has_room_for(found, @at_start) }
+
+  // A team that's simply full isn't blamed for the items that it has no room for.
+  claim if is_too_many(@items_seen(), @at_start) {
+    every found in result { found.problem == :too_few_eligible }
+  }
+
+  @arrivals.out_of_reach(@at_start)
 }
 
 type Bid { name: Str, score: Int, adjusted: i128 }
@@ -414,12 +438,8 @@ pub spec fn is_rivaled(scores: Scores, favorite: Str, rival: Str, lead: Int) -> 
   scores.get(rival) is some(rival_score) and score - rival_score <= lead
 }
 
-// Whether it has these names and shares, in this order.
-pub spec fn Matcher.has_shares_of(self, destinations: [Destination]) -> Bool {
-  now = @by_name.values()
-  now.size == destinations.size
-    and @total_share == destinations.sum(each => each.share)
-    and every at, each in destinations { now[at].name == each.name and now[at].share == each.share }
+pub spec fn Matcher.started_with(self, destinations: [Destination]) -> Bool {
+  @at_start == destinations
 }
 
 pub spec fn Matcher.has_no_caps(self) -> Bool {

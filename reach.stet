@@ -3,8 +3,9 @@
 part proofs/groups
 
 import ./bottlenecks { Bottleneck, Sender, are_rising_below, is_bottleneck, sum_at }
+import ./division { Division, divide, is_too_many }
 import ./lookup { id_of, item_at }
-import ./quotamatch { Destination, Share }
+import ./quotamatch { Destination }
 
 pub type Problem = too_few_eligible | too_many_exclusive
 
@@ -61,54 +62,38 @@ pub fn Tally.add(edit self, take eligible: List<u32>) {
   @total += 1
 }
 
+// The destinations have the counts that they had before any of these items.
+//
 // If all the lower targets can be met, and all the upper ones can, then one assignment meets both
 // (the Mendelsohn-Dulmage theorem). So these two searches miss nothing.
-pub fn Tally.out_of_reach(
-  self,
-  destinations: [Destination],
-  total_share: Share,
-) -> List<OutOfReach> {
+pub fn Tally.out_of_reach(self, destinations: [Destination]) -> List<OutOfReach> {
   proved require destinations.all_distinct(destination => destination.name)
-  claim every found in result { @bears_out(found, destinations, total_share) }
-
-  @starved(destinations, total_share) + @flooded(destinations, total_share)
-}
-
-fn Tally.targets(
-  self,
-  destinations: [Destination],
-  total_share: Share,
-  rounding: Round,
-) -> List<Size> {
-  claim result.size == destinations.size
-  claim every at, destination in destinations {
-    if rounding == :floor {
-      result[at] == (@total * destination.share).floor_div(total_share)
-    }
+  claim every found in result {
+    @bears_out(found, destinations, divide(@total, destinations))
   }
 
-  claim every at, destination in destinations {
-    if rounding == :ceiling {
-      result[at] == (@total * destination.share).ceil_div(total_share)
-    }
+  claim every found in result { has_room_for(found, destinations) } by {
+    targets_fit(found, destinations, divide(@total, destinations))
   }
 
-  destinations.map(destination => {
-    target = @total.mul_div(destination.share, total_share, rounding)
-    if target is some(items) and 0 <= items <= @total {
-      items
-    } else {
-      panic("a share is part of the total")
-    }
-  })
+  claim if destinations.size > 0 and is_too_many(@total, destinations) {
+    every found in result { found.problem == :too_few_eligible }
+  }
+
+  division = divide(@total, destinations)
+  starved = @starved(destinations, division)
+
+  // A full team has too many items whoever is eligible for them.
+  if division.is_team_full() { starved } else { starved + @flooded(destinations, division) }
 }
 
 // Each destination asks the sets that it's in for its target.
-fn Tally.starved(self, destinations: [Destination], total_share: Share) -> List<OutOfReach> {
+fn Tally.starved(self, destinations: [Destination], division: Division) -> List<OutOfReach> {
   proved require destinations.all_distinct(destination => destination.name)
-  claim every found in result { @bears_out(found, destinations, total_share) }
+  claim every found in result { @bears_out(found, destinations, division) }
+  claim every found in result { found.problem == :too_few_eligible }
 
-  targets = @targets(destinations, total_share, :floor)
+  targets = destinations.map(destination => division.target(destination, :floor))
   var senders = targets.map(amount => Sender { amount, receivers: [] })
   spec sets = @counts.keys()
   for set, eligible in @counts.keys() {
@@ -128,13 +113,13 @@ fn Tally.starved(self, destinations: [Destination], total_share: Share) -> List<
   prove every group in groups {
     @is_starved(
       destinations,
-      total_share,
+      division,
       names_of(destinations, group.senders),
       sum_at(targets, group.senders),
       sum_at(counts, group.receivers),
     )
   } by {
-    starved_is_true(self, destinations, total_share, targets, senders, group)
+    starved_is_true(self, destinations, division, targets, senders, group)
   }
 
   groups.map(group => OutOfReach {
@@ -146,24 +131,24 @@ fn Tally.starved(self, destinations: [Destination], total_share: Share) -> List<
 }
 
 // Each set sends its items to its destinations, which take no more than their targets.
-fn Tally.flooded(self, destinations: [Destination], total_share: Share) -> List<OutOfReach> {
+fn Tally.flooded(self, destinations: [Destination], division: Division) -> List<OutOfReach> {
   proved require destinations.all_distinct(destination => destination.name)
-  claim every found in result { @bears_out(found, destinations, total_share) }
+  claim every found in result { @bears_out(found, destinations, division) }
 
-  targets = @targets(destinations, total_share, :ceiling)
+  targets = destinations.map(destination => division.target(destination, :ceiling))
   senders = @counts.map((eligible, amount) => Sender { amount, receivers: eligible })
   counts = @counts.values()
   groups = bottlenecks.find(senders, targets)
   prove every group in groups {
     @is_flooded(
       destinations,
-      total_share,
+      division,
       names_of(destinations, group.receivers),
       sum_at(targets, group.receivers),
       sum_at(counts, group.senders),
     )
   } by {
-    flooded_is_true(self, destinations, total_share, targets, senders, group)
+    flooded_is_true(self, destinations, division, targets, senders, group)
   }
 
   groups.map(group => OutOfReach {
@@ -207,46 +192,51 @@ pub spec fn Tally.bears_out(
   self,
   found: OutOfReach,
   destinations: [Destination],
-  total_share: Share,
+  division: Division,
 ) -> Bool {
   match found.problem {
     :too_few_eligible =>
-      @is_starved(destinations, total_share, found.destinations, found.target, found.closest)
+      @is_starved(destinations, division, found.destinations, found.target, found.closest)
     :too_many_exclusive =>
-      @is_flooded(destinations, total_share, found.destinations, found.target, found.closest)
+      @is_flooded(destinations, division, found.destinations, found.target, found.closest)
   }
 }
 
 pub spec fn Tally.is_starved(
   self,
   destinations: [Destination],
-  total_share: Share,
+  division: Division,
   group: [Text],
   target: Int,
   closest: Int,
 ) -> Bool {
   @eligible_for(destinations.map(each => each.name), group) <= closest < target
-    and target == destinations.sum(each => if group.has(each.name) {
-      (@total * each.share).floor_div(total_share)
-    } else {
-      0
-    })
+    and target
+      == destinations.sum(each => if group.has(each.name) { division.low(each) } else { 0 })
 }
 
 pub spec fn Tally.is_flooded(
   self,
   destinations: [Destination],
-  total_share: Share,
+  division: Division,
   group: [Text],
   target: Int,
   closest: Int,
 ) -> Bool {
   @only_for(destinations.map(each => each.name), group) >= closest > target
-    and target == destinations.sum(each => if group.has(each.name) {
-      (@total * each.share).ceil_div(total_share)
-    } else {
-      0
-    })
+    and target
+      == destinations.sum(each => if group.has(each.name) { division.high(each) } else { 0 })
+}
+
+// Whether the group's caps, less the counts that it started with, leave room for its target.
+pub spec fn has_room_for(found: OutOfReach, destinations: [Destination]) -> Bool {
+  (any each in destinations { found.destinations.has(each.name) and each.cap is none })
+    or found.target
+      <= destinations.sum(each => if found.destinations.has(each.name) and each.cap is some(cap) {
+        cap - each.placed
+      } else {
+        0
+      })
 }
 
 pub spec fn is_inside(set: [u32], names: [Text], group: [Text]) -> Bool {

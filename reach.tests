@@ -353,7 +353,7 @@ test "a report on billions of items is exact to the item" {
   counts[[0]] = Size(half + extra)
   counts[[0, 1]] = Size(half - extra)
   tally = Tally { counts, total: Size(2 * half) }
-  found = tally.out_of_reach([Destination { name: "a" }, Destination { name: "b" }], total_share: 2)
+  found = tally.out_of_reach([Destination { name: "a" }, Destination { name: "b" }])
   expect lines(found)
     == if extra == 0 {
       List<Text>()

@@ -15,23 +15,21 @@ spec fn asks(senders: [Sender], eligible: [u32], set: Int) -> Bool {
 proof fn starved_is_true(
   tally: Tally,
   destinations: [Destination],
-  total_share: Share,
+  division: Division,
   targets: [Size],
   senders: [Sender],
   group: Bottleneck,
 ) {
   require destinations.all_distinct(each => each.name)
   require targets.size == destinations.size, senders.size == targets.size
-  require every at, each in destinations {
-    targets[at] == (tally.total * each.share).floor_div(total_share)
-  }
+  require every at, each in destinations { targets[at] == division.low(each) }
 
   require every at, sender in senders { sender.amount == targets[at] }
   require every set, eligible in tally.counts.keys() { asks(senders, eligible, set) }
   require is_bottleneck(senders, tally.counts.values(), group)
   claim tally.is_starved(
     destinations,
-    total_share,
+    division,
     names_of(destinations, group.senders),
     sum_at(targets, group.senders),
     sum_at(tally.counts.values(), group.receivers),
@@ -54,11 +52,7 @@ proof fn starved_is_true(
   )
   compare_sums(
     destinations,
-    each => if members.has(each.name) {
-      (tally.total * each.share).floor_div(total_share)
-    } else {
-      0
-    },
+    each => if members.has(each.name) { division.low(each) } else { 0 },
     targets,
     group.senders,
   )
@@ -67,16 +61,14 @@ proof fn starved_is_true(
 proof fn flooded_is_true(
   tally: Tally,
   destinations: [Destination],
-  total_share: Share,
+  division: Division,
   targets: [Size],
   senders: [Sender],
   group: Bottleneck,
 ) {
   require destinations.all_distinct(each => each.name)
   require targets.size == destinations.size, senders.size == tally.counts.size
-  require every at, each in destinations {
-    targets[at] == (tally.total * each.share).ceil_div(total_share)
-  }
+  require every at, each in destinations { targets[at] == division.high(each) }
 
   require every set, entry in tally.counts.entry_list() {
     senders[set].amount == entry.value and senders[set].receivers == entry.key
@@ -85,7 +77,7 @@ proof fn flooded_is_true(
   require is_bottleneck(senders, targets, group)
   claim tally.is_flooded(
     destinations,
-    total_share,
+    division,
     names_of(destinations, group.receivers),
     sum_at(targets, group.receivers),
     sum_at(tally.counts.values(), group.senders),
@@ -110,14 +102,32 @@ proof fn flooded_is_true(
   )
   compare_sums(
     destinations,
-    each => if members.has(each.name) {
-      (tally.total * each.share).ceil_div(total_share)
-    } else {
-      0
-    },
+    each => if members.has(each.name) { division.high(each) } else { 0 },
     targets,
     group.receivers,
   )
+}
+
+// No target is above its room, whichever way it's rounded, and so nor is their total.
+proof fn targets_fit(found: OutOfReach, destinations: [Destination], division: Division) {
+  require found.target == destinations.sum(each => if found.destinations.has(each.name) {
+    division.low(each)
+  } else {
+    0
+  })
+    or found.target == destinations.sum(each => if found.destinations.has(each.name) {
+      division.high(each)
+    } else {
+      0
+    })
+
+  claim has_room_for(found, destinations)
+
+  prove every each in destinations {
+    if each.cap is some(cap) {
+      division.low(each) <= division.high(each) <= cap - each.placed
+    }
+  }
 }
 
 proof fn names_follow_positions(destinations: [Destination], positions: [Int]) {
