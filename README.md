@@ -184,7 +184,7 @@ Each of these holds for every input, in calls that don't panic.
   and scores from 0 to 100, it's within two points for each item. Neither is a limit: where most of
   the share belongs to a destination that fills early, the loss can be six points for each item.
 - That `out_of_reach()` is about as quick for territories and tiers as for sets that are drawn at
-  random, with up to 4,000 destinations.
+  random, with up to 4,000 destinations, and where all of those have caps.
 - That a destination that's started level with the others gets just its share from then on.
 - The `target` in the standings, the wording of messages, and that a rebuilt matcher goes on making
   the same choices after its first.

@@ -11,6 +11,10 @@ const most_times_slower = 4
 // those that are near it, or from those that are at or above it.
 type Layout = scattered | line | ring | grid | tiers
 
+// Mixed caps are drawn from nothing to three times the average target, so that what one can't take
+// fills others. Tight ones go up to just under twice the average, which leaves the team full.
+type Caps = no | mixed | tight
+
 data Stream {
   layout: Layout,
   items: Int,
@@ -18,12 +22,13 @@ data Stream {
   // The last share is this many percent larger than the first, so items have to shift toward it.
   slope: Int = 0,
   is_in_order: Bool = false,
+  caps: Caps = :no,
 }
 
 Stream is Shown {
   fn text(self) -> Text {
     order = if @is_in_order { "in order" } else { "shuffled" }
-    "{@layout.name}, {@items} items {order}, {@destinations} destinations, slope {@slope}%"
+    "{@layout.name}, {@items} items {order}, {@destinations} destinations, slope {@slope}%, {@caps.name} caps"
   }
 }
 
@@ -38,13 +43,23 @@ fn Stream.draw_eligible(self, edit rng: random.Rng, position: Int) -> Int {
   }
 }
 
+fn Stream.draw_cap(self, edit rng: random.Rng) -> Size? {
+  match @caps {
+    :no => none
+    :mixed => Size(rng.between(0, 3 * @items / @destinations))
+    :tight => Size(rng.between(0, 19 * @items / (10 * @destinations)))
+  }
+}
+
 fn Stream.time_report(self) -> Duration {
+  var rng = random.new(1)
   destinations = List.filled_by(@destinations, at => Destination {
     name: "queue {at}",
     share: 100 * @destinations + @slope * at,
+    cap: @draw_cap(edit rng),
   })
 
-  var matcher = Matcher.new(destinations, step: 1), rng = random.new(1)
+  var matcher = Matcher.new(destinations, step: 1)
   for at in 0..@items {
     position = if @is_in_order { at * @destinations / @items } else { rng.below(@destinations) }
     var scores = Scores()
@@ -64,7 +79,12 @@ fn Stream.time_report(self) -> Duration {
 
 // Returns how many of the streams are too slow. They all have to be the same size.
 fn count_slow(streams: [Stream]) -> Int {
-  usual = Stream { ..streams[0], layout: :scattered, slope: 0, is_in_order: false }.time_report()
+  usual = Stream {
+    layout: :scattered,
+    items: streams[0].items,
+    destinations: streams[0].destinations,
+  }.time_report()
+
   streams.count(stream => stream.time_report() > usual * most_times_slower)
 }
 
@@ -80,6 +100,13 @@ fn main() -> u8 {
       is_in_order: rng.chance(0.3),
     }))
   }
+
+  slow += count_slow(Layout.all.flat_map(layout => [Caps.mixed, :tight].map(caps => Stream {
+    layout,
+    items: 200_000,
+    destinations: 4_000,
+    caps,
+  })))
 
   Console.print("{slow} took more than {most_times_slower} times as long as scattered sets")
   if slow == 0 { 0 } else { 1 }
