@@ -128,6 +128,41 @@ test "items that only a full destination was eligible for are reported" {
   ]
 }
 
+test "a member that's eligible for too few even alone gets its own line" {
+  team = [
+    Destination { name: "small", share: 10 },
+    Destination { name: "big", share: 45 },
+    Destination { name: "rest", share: 45 },
+  ]
+
+  expect lines_for(team, [("small big rest", 1), ("big rest", 449), ("rest", 550)]) == [
+    "small + big should get 550 items, but can get at most 450",
+    "small should get 100 items, but can get at most 1",
+    "rest should get 450 items, but 550 can go nowhere else",
+  ]
+}
+
+test "a member that has too many even alone gets its own line" {
+  team = ["a", "b", "c"].map(name => Destination { name })
+  expect lines_for(team, [("a", 40), ("a b", 40), ("a b c", 10)]) == [
+    "c should get 30 items, but can get at most 10",
+    "a + b should get 60 items, but 80 can go nowhere else",
+    "a should get 30 items, but 40 can go nowhere else",
+  ]
+}
+
+test "members' lines follow their group's, in the order that the destinations were given" {
+  team = ["d", "c", "b", "a"].map(name => Destination { name })
+  expect lines_for(team, [("a", 50), ("b", 40), ("a b", 1), ("c d", 2), ("c", 7)]) == [
+    "d + c should get 50 items, but can get at most 9",
+    "d should get 25 items, but can get at most 2",
+    "c should get 25 items, but can get at most 9",
+    "b + a should get 50 items, but 91 can go nowhere else",
+    "b should get 25 items, but 40 can go nowhere else",
+    "a should get 25 items, but 50 can go nowhere else",
+  ]
+}
+
 // Each destination's target, rounded down and rounded up.
 data Targets { low: List<Int>, high: List<Int>, is_team_full: Bool }
 
@@ -422,12 +457,16 @@ test "many large groups that are out of reach are all reported" {
 
   rest = Size(10 * names.size - matcher.placed)
   for _ in 0..rest { _ = matcher.assign(Scores.of_pairs([("head office", 0)])) }
-  starved = teams.map(team => OutOfReach {
-    problem: :too_few_eligible,
-    destinations: team,
-    target: 10 * team.size,
-    closest: 9 * (team.size - 1),
-  })
+
+  // Those at the ends of a chain have only one neighbor, so they're short even alone.
+  starved = teams.flat_map(
+    team => [team, team.first_items(1), team.last_items(1)].map(group => OutOfReach {
+      problem: :too_few_eligible,
+      destinations: group,
+      target: 10 * group.size,
+      closest: 9 * max(group.size - 1, 1),
+    })
+  )
 
   flooded = OutOfReach {
     problem: :too_many_exclusive,
