@@ -192,6 +192,55 @@ fn targets_by_hand(team: [Destination], total: Int) -> Targets {
   }
 }
 
+// A line for each destination that's out of reach even alone, in the order that they were given.
+fn alone_by_hand(team: [Destination], batches: [(Str, Int)]) -> List<OutOfReach> {
+  targets = targets_by_hand(team, batches.sum(((_, count)) => count))
+  var alone = List<OutOfReach>()
+  for at, each in team {
+    eligible =
+      batches.sum(((letters, count)) => if letters.contains(each.name) { count } else { 0 })
+    exclusive = batches.sum(((letters, count)) => if letters == each.name { count } else { 0 })
+    if eligible < targets.low[at] {
+      alone.push(OutOfReach {
+        problem: :too_few_eligible,
+        destinations: [each.name],
+        target: targets.low[at],
+        closest: eligible,
+      })
+    }
+
+    if exclusive > targets.high[at] and not targets.is_team_full {
+      alone.push(OutOfReach {
+        problem: :too_many_exclusive,
+        destinations: [each.name],
+        target: targets.high[at],
+        closest: exclusive,
+      })
+    }
+  }
+
+  alone
+}
+
+fn is_member_of(line: OutOfReach, group: OutOfReach) -> Bool {
+  line.problem == group.problem
+    and line.destinations.size == 1
+    and group.destinations.size > 1
+    and group.destinations.has(line.destinations[0])
+}
+
+fn groups_in(found: [OutOfReach]) -> List<OutOfReach> {
+  found.filter(line => not found.any(group => is_member_of(line, group)))
+}
+
+// Whoever is out of reach alone has just one line, and a group is followed by just its members'.
+fn check_members(found: [OutOfReach], team: [Destination], batches: [(Str, Int)]) {
+  alone = alone_by_hand(team, batches)
+  expect alone.all(line => found.count(each => each == line) == 1)
+  expect found
+    == groups_in(found).flat_map(group => [group] + alone.filter(line => is_member_of(line, group)))
+}
+
 // The counts that the destinations could end up with, found by trying every assignment.
 fn possible_counts(size: Size, items: [Text]) -> Set<List<Int>> {
   var possible = Set.of([List.filled(size, 0)])
@@ -252,9 +301,11 @@ fn check_against_every_assignment(found: [OutOfReach], team: [Destination], item
     }
   }
 
+  check_members(found, team, items.map(item => (item[..], 1)))
+
   // No group is left out: together they account for all that the best assignment misses by.
-  starved = found.filter(group => group.problem == :too_few_eligible)
-  flooded = found.filter(group => group.problem == :too_many_exclusive)
+  starved = groups_in(found).filter(group => group.problem == :too_few_eligible)
+  flooded = groups_in(found).filter(group => group.problem == :too_many_exclusive)
   expect starved.sum(group => group.target - group.closest)
     == possible.map(counts => positions.sum(at => max(low[at] - counts[at], 0))).min()
   least_excess = possible.map(counts => positions.sum(at => max(counts[at] - high[at], 0))).min()
@@ -356,7 +407,10 @@ test "the report agrees with trying every group of eight destinations" (
     cap: if capped == :everybody or (capped == :a_few and caps[at].0) { caps[at].1 } else { none },
   })
 
-  found = report_for(team, List.filled_by(sets.size, at => (names[at][..], sets[at].1)))
+  arrivals = List.filled_by(sets.size, at => (names[at][..], sets[at].1))
+  found = report_for(team, arrivals)
+  check_members(found, team, arrivals)
+
   targets = targets_by_hand(team, sets.sum(((_, count)) => count))
   var worst_shortfall = 0, worst_excess = 0
   for group in 1..256 {
@@ -374,8 +428,8 @@ test "the report agrees with trying every group of eight destinations" (
     }
   }
 
-  starved = found.filter(group => group.problem == :too_few_eligible)
-  flooded = found.filter(group => group.problem == :too_many_exclusive)
+  starved = groups_in(found).filter(group => group.problem == :too_few_eligible)
+  flooded = groups_in(found).filter(group => group.problem == :too_many_exclusive)
   expect starved.sum(group => group.target - group.closest) == worst_shortfall
   expect flooded.sum(group => group.closest - group.target)
     == if targets.is_team_full { 0 } else { worst_excess }
