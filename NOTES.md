@@ -11,8 +11,6 @@
   matcher has seen. So a rebuilt matcher is silent about a shortfall from before, and one that's
   rebuilt for each request never reports anything useful. It can also report a target that its
   standings show as met. Carrying the report over would mean saving the tally of eligible sets too.
-- **Should a member of a group get its own line in the report?** A destination that was eligible for
-  1 item of its 100 can show only as "small + big should get 550 items, but can get at most 450".
 - **Should a full destination still count in the average share?** It does, so a large one makes the
   step larger for the others, and that costs score. Leaving it out would move every handicap when it
   fills.
@@ -32,6 +30,8 @@
    reported, some assignment within the caps could have met them all, leaving items unplaced only if
    the whole team is full.
 8. The report never says that anyone should get more than their cap has room for.
+9. A destination that's out of reach even alone always has a line of its own. In a team that's simply
+   full, that's only one that was eligible for too few.
 
 ## Other rules
 - A share can't be zero. To pause a destination, leave it out of the scores, or set its cap to its

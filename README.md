@@ -73,8 +73,18 @@ assignment could have served, whatever the scores.
   depend on the same few items are reported, even if either could meet their target alone.
 - `:too_many_exclusive`, as in "Cy should get 50 items, but 70 can go nowhere else".
 
-One cause often shows as both. A miss that's only rounding isn't reported. A group's line doesn't
-say which of its members are worst off.
+One cause often shows as both. A miss that's only rounding isn't reported.
+
+A member of a group that's out of reach even alone also gets a line of its own, of the same kind.
+That means that it was eligible for fewer items than its target, or that more than its target could
+go nowhere else. These lines come straight after their group's, in the order that the destinations
+were given. A group of one has just one line.
+```text
+small + big should get 550 items, but can get at most 450
+small should get 100 items, but can get at most 1
+```
+**A member's miss is part of its group's, so don't add the two.** Here the group is 100 items short,
+and 99 of those are small's.
 
 The report's targets allow for caps. A destination's *room* is its cap less the count that it
 started with in this matcher, and is unlimited if it has no cap.
@@ -157,14 +167,14 @@ Each of these holds for every input, in calls that don't panic.
   room if that's less. They add up to the tallied items, unless the team has no room for that many.
   Then each is its room, and no line is `:too_many_exclusive`.
 - No line asks for more than its destinations have room for.
-- A group that's reported really is out of reach. Its `target` is the total of its members' rounded
-  targets, and no assignment of the tallied items gets closer to it than `closest`. This rests on a
-  check that runs on every call (see below). It doesn't show that a group is ever reported, which is
-  only tested.
+- A group or a member that's reported really is out of reach. A line's `target` is the total of its
+  destinations' rounded targets, and no assignment of the tallied items gets closer to it than
+  `closest`. This rests on a check that runs on every call (see below). It doesn't show that a group
+  or a member is ever reported, which is only tested.
 
 ## What's checked as it runs
-- The search inside `out_of_reach()` isn't proved. Each group that it finds is checked by a function
-  that is, and the call panics if one is wrong.
+- The search inside `out_of_reach()` isn't proved. Each group and member that it finds is checked by
+  a function that is, and the call panics if one is wrong.
 - Positions and totals inside `assign` and `out_of_reach()`, and counts, which stop at 2^56.
   `out_of_reach()` can also panic on so many sets that its search would need tens of GB.
 - A share or a step that's out of range panics where it's passed in.
@@ -176,6 +186,8 @@ Each of these holds for every input, in calls that don't panic.
   counts and refused items, and with trying every group of eight destinations, with caps and up to
   2,400 items. Its search is also compared with the graph package's maximum flow, on up to 100
   destinations, and it finds each of a dozen groups that were planted among 289.
+- That each destination that's out of reach even alone has just one line of its own, in the right
+  place. That's compared with counting its items by hand, in those teams of four and eight.
 - That shares come close to their targets on random streams in which eligibility varies, and that
   what a full destination can't take is spread in proportion.
 - That the total score is close to the best in hindsight for the same counts. On a few random

@@ -30,6 +30,18 @@ pub fn find(senders: [Sender], room: [Size]) -> List<Bottleneck> {
   groups
 }
 
+// The bottleneck that one sender makes by itself, or none if its receivers could take all that it
+// has. They have to be in rising order.
+pub fn alone(senders: [Sender], room: [Size], position: Int) -> Bottleneck? {
+  claim if result is some(group) { is_bottleneck(senders, room, group) }
+
+  Sender { amount, receivers } = item_at(senders, position)
+  if receivers.sum(at => i128(item_at(room, at))) >= amount { return none }
+  group = Bottleneck { senders: [position], receivers: receivers.map(at => Int(at)) }
+  if not passes_check(senders, room, group) { panic("a sender's receivers are in rising order") }
+  group
+}
+
 fn passes_check(senders: [Sender], room: [Size], group: Bottleneck) -> Bool {
   claim result == is_bottleneck(senders, room, group)
 

@@ -315,6 +315,8 @@ pub fn Matcher.assign(edit self, scores: Scores) -> Outcome fails UnknownDestina
 // doesn't fit is shared among the others. It's empty if those items could have been assigned so
 // that each destination got its target, rounded up or down. Scores play no part.
 //
+// Each group is followed by those of its members that are out of reach even alone.
+//
 // This solves two flow problems, so call it for a report, and not for each item.
 pub fn Matcher.out_of_reach(self) -> List<OutOfReach> {
   claim every found in result {

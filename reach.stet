@@ -9,7 +9,8 @@ import ./quotamatch { Destination }
 
 pub type Problem = too_few_eligible | too_many_exclusive
 
-// Destinations that can't all meet their targets, however the items are assigned.
+// Destinations that can't all meet their targets, however the items are assigned. This is either a
+// group, or one of its members that's out of reach even alone, whose miss is part of the group's.
 pub data OutOfReach {
   problem: Problem,
   destinations: List<Text>,
@@ -110,6 +111,7 @@ fn Tally.starved(self, destinations: [Destination], division: Division) -> List<
 
   counts = @counts.values()
   groups = bottlenecks.find(senders, counts)
+    .flat_map(group => [group] + starved_members(senders, counts, group))
   prove every group in groups {
     @is_starved(
       destinations,
@@ -130,6 +132,15 @@ fn Tally.starved(self, destinations: [Destination], division: Division) -> List<
   })
 }
 
+// The members that were eligible for fewer items than their own targets. A group of one has none,
+// since its own line says that.
+fn starved_members(senders: [Sender], counts: [Size], group: Bottleneck) -> List<Bottleneck> {
+  claim every member in result { is_bottleneck(senders, counts, member) }
+
+  if group.senders.size == 1 { return [] }
+  group.senders.filter_map(position => bottlenecks.alone(senders, counts, position))
+}
+
 // Each set sends its items to its destinations, which take no more than their targets.
 fn Tally.flooded(self, destinations: [Destination], division: Division) -> List<OutOfReach> {
   proved require destinations.all_distinct(destination => destination.name)
@@ -139,6 +150,7 @@ fn Tally.flooded(self, destinations: [Destination], division: Division) -> List<
   senders = @counts.map((eligible, amount) => Sender { amount, receivers: eligible })
   counts = @counts.values()
   groups = bottlenecks.find(senders, targets)
+    .flat_map(group => [group] + flooded_members(senders, targets, group))
   prove every group in groups {
     @is_flooded(
       destinations,
@@ -157,6 +169,18 @@ fn Tally.flooded(self, destinations: [Destination], division: Division) -> List<
     target: total_at(targets, group.receivers),
     closest: total_at(counts, group.senders),
   })
+}
+
+// The members that had more items to themselves than their own targets. Those items are a set of
+// one, and the sets are in the order that they arrived, which isn't the destinations' order.
+fn flooded_members(senders: [Sender], targets: [Size], group: Bottleneck) -> List<Bottleneck> {
+  claim every member in result { is_bottleneck(senders, targets, member) }
+
+  if group.receivers.size == 1 { return [] }
+  group.senders
+    .filter(set => item_at(senders, set).receivers.size == 1)
+    .filter_map(set => bottlenecks.alone(senders, targets, set))
+    .sorted_by(member => member.receivers)
 }
 
 fn names_at(destinations: [Destination], positions: [Int]) -> List<Text> {
