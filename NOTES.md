@@ -1,21 +1,7 @@
 # Notes
 
 ## Open questions
-- **What does a cap count?** The spec doesn't say that items ever leave. A cap counts all that a
-  destination has been given.
-- **What are the targets shares of?** Of all the items placed so far, and not of a recent window. So
-  a destination that was ineligible for a while is favored afterward, until it has caught up. A
-  change of shares applies to the past too: going from 50/50 to 55/45 after 100,000 items sends the
-  next 11,000 one way, whatever they score. `Matcher.new` could level the counts instead.
-- **Should the report survive a rebuild?** The targets in rule 7 are shares of the items that this
-  matcher has seen. So a rebuilt matcher is silent about a shortfall from before, and one that's
-  rebuilt for each request never reports anything useful. It can also report a target that its
-  standings show as met. Carrying the report over would mean saving the tally of eligible sets too.
-- **Should a full destination still count in the average share?** It does, so a large one makes the
-  step larger for the others, and that costs score. Leaving it out would move every handicap when it
-  fills.
-- **Should a cap below the target be paced?** It isn't, so it fills early, which has cost up to six
-  points for each item. Pacing would need the number of items to expect.
+None.
 
 ## Rules that must always hold
 1. An item goes to the eligible destination with room that has the highest adjusted score. It's
@@ -34,10 +20,17 @@
    full, that's only one that was eligible for too few.
 
 ## Other rules
+- A cap counts all that a destination has been given, and isn't paced.
+- A full destination counts in the average share.
+- `Matcher.new` takes counts as they're given, and its shares apply to them too. Its report starts
+  afresh.
+- The standings' targets are plain shares of all the items placed.
 - A share can't be zero. To pause a destination, leave it out of the scores, or set its cap to its
   count.
 - Items that one destination can't take are spread over the others in proportion to their shares.
 - An unplaced item moves no handicap, and isn't kept to be tried again.
 - The report on what's out of reach counts an item whose eligible destinations were all full, but
   not one that had none.
+- In the report, groups with too few items come first, in the order of their first destinations.
+  Those with too many follow, in the order that their first items arrived.
 - Names are compared exactly, so "Ana" and "ana" are two destinations.
