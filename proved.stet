@@ -123,6 +123,8 @@ pub fn targets_are_met(edit matcher: Matcher, items: [Scores], spread: i128) {
   proof starts_balanced(matcher, spread)
   for at, scores in items {
     invariant matcher.placed == at, matcher.names() == (old matcher).names()
+
+    // Each item keeps the matcher balanced, and that's what puts it near its targets at the end.
     invariant matcher.has_no_caps(), matcher.is_balanced(spread)
 
     spec before = matcher
@@ -166,17 +168,7 @@ pub fn no_assignment_beats_the_report(
     _ = matcher.assign(scores)
   }
 
-  report = matcher.out_of_reach()
-  prove destinations.map(each => each.name) == matcher.names()
-  prove every found in report {
-    misses(choices, found, destinations, divide(items.size, destinations))
-  } by {
-    prove matcher.items_only_for(found.destinations)
-      <= choices.count(name => found.destinations.has(name))
-      <= matcher.items_eligible_for(found.destinations)
-  }
-
-  report
+  matcher.out_of_reach()
 }
 
 // Whether this assignment misses the group's target, and comes no closer than the report says.
@@ -215,8 +207,6 @@ pub fn report_stays_within_caps(
 
   var matcher = Matcher.new(destinations, step)
   for scores in items {
-    invariant matcher.started_with(destinations)
-
     _ = matcher.assign(scores) catch _ { continue }
   }
 

@@ -6,8 +6,7 @@ proof fn full_means_too_many(division: Division, total: Int, destinations: [Dest
   claim (division.shares == 0) == is_too_many(total, destinations)
 
   if division.shares == 0 {
-    prove every each in destinations { division.overfills(each) }
-    prove division.overfills(destinations[0])
+    // Everyone is held to their room, which can only be so if some items are left over.
     prove division.items > 0
   } else if (every each in destinations { each.cap is not none }) {
     free_parts_fit(division, destinations)

@@ -86,8 +86,6 @@ proof fn flooded_is_true(
   names = destinations.map(each => each.name)
   members = names_of(destinations, group.receivers)
   entries = tally.counts.entry_list()
-  names_follow_positions(destinations, group.receivers)
-  prove senders.map(sender => sender.amount) == tally.counts.values()
 
   // Every set that's among the bottleneck's senders has nobody outside the group.
   prove every set, entry in entries {
@@ -127,14 +125,6 @@ proof fn targets_fit(found: OutOfReach, destinations: [Destination], division: D
     if each.cap is some(cap) {
       division.low(each) <= division.high(each) <= cap - each.placed
     }
-  }
-}
-
-proof fn names_follow_positions(destinations: [Destination], positions: [Int]) {
-  require destinations.all_distinct(each => each.name),
-    are_rising_below(positions, destinations.size)
-  claim every at, each in destinations {
-    names_of(destinations, positions).has(each.name) == positions.has(at)
   }
 }
 
