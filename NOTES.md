@@ -16,8 +16,8 @@ None.
    reported, some assignment within the caps could have met them all, leaving items unplaced only if
    the whole team is full.
 8. The report never says that anyone should get more than their cap has room for.
-9. A destination that's out of reach even alone always has a line of its own. In a team that's simply
-   full, that's only one that was eligible for too few.
+9. A destination that's out of reach even alone always has a line of its own. In a team that's
+   simply full, that's only one that was eligible for too few.
 
 ## Other rules
 - A cap counts all that a destination has been given, and isn't paced.

@@ -96,7 +96,7 @@ started with in this matcher, and is unlimited if it has no cap.
   no `:too_many_exclusive` lines. The team is simply full.
 
 So with equal shares and 900 leads, Ana's cap of 50 gives her a target of 50, and Ben and Cy 425
-each. She's reported as short only if she was eligible for fewer than 50.
+each. She's short even alone only if she was eligible for fewer than 50.
 
 The standings' targets are plain shares of all the items placed, including carried-over ones. So
 after a cap fills or a rebuild, either can show a miss that the other doesn't.
