@@ -10,9 +10,15 @@ pub module
 part proofs/lead, proofs/targets
 
 import ./division { divide, is_too_many }
+import ./fine
+import ./member { Member, Meters, Team }
 import ./reach
 
 must only panic explicitly
+
+pub type Fraction = fine.Fraction
+
+pub type Whole = fine.Whole
 
 // A count is a Size, so starting at half of its range leaves more room than any run could use up.
 const max_starting_count = 1 << 55
@@ -32,7 +38,14 @@ pub data Destination {
   cap: Size? = none,
   // How many items it has. Set this to carry on from an earlier run.
   placed: Size = 0,
+  // What it has learned, if the counts no longer say that. `Matcher.destinations` fills this in.
+  carried: Carried? = none,
 }
+
+pub data Carried { handicap: Fine }
+
+// A whole number, and a fraction in units of 2^-126.
+pub type Fine = fine.Fine
 
 pub fn Destination.has_room(self) -> Bool {
   cap = @cap else return true
@@ -91,9 +104,12 @@ UnknownDestination is Shown {
 }
 
 pub type Matcher {
-  by_name: Map<Text, Destination>,
+  by_name: Map<Text, Member>,
   step: Step,
   total_share: Share,
+  // The total share of those that are open.
+  open_share: Size,
+  meters: Meters = Meters {},
   // How many items the destinations have in all.
   pub readonly placed: Size,
   // The score given up for balance, over all the items that this matcher has placed.
@@ -114,6 +130,7 @@ pub type Matcher {
   // The totals agree with the destinations, so no item is lost or counted twice.
   claim @placed == @by_name.values().sum(destination => destination.placed)
   claim @total_share == @by_name.values().sum(destination => destination.share)
+  claim @open_share == @by_name.values().sum(destination => destination.open_share())
 
   // Two Ints differ by less than 2^64, so this total can't overflow.
   claim 0 <= @given_up <= @placed * (1 << 64)
@@ -139,32 +156,59 @@ pub fn Matcher.new(destinations: [Destination], step: Step) -> Matcher fails Set
     }
   }
 
-  if destinations.is_empty() { fail :no_destinations }
-
-  var by_name = Map<Text, Destination>(), total_share = 0, placed: Size = 0
+  team = team_of(destinations, step)
+  var by_name = Map<Text, Member>(), open_share: Size = 0
   for destination in destinations {
-    name = destination.name
-    if by_name.has(name) { fail :duplicate_name(name) }
-    if destination.cap is some(cap) and destination.placed > cap { fail :over_cap(name) }
-    total_share = Share.of(total_share + destination.share) else fail :shares_too_large
-    if placed + destination.placed > max_starting_count { fail :counts_too_large }
-    placed += destination.placed
-    by_name[name] = destination
+    start = destination.carried else team.by_count(destination.share, destination.placed)
+    joined = Member.new(destination, start)
+    open_share += joined.open_share()
+    by_name[destination.name] = joined
   }
 
   Matcher {
     by_name,
     step,
-    total_share,
-    placed,
+    total_share: team.total_share,
+    open_share,
+    placed: team.placed,
     arrivals: reach.Tally.new(),
     at_start: destinations,
   }
 }
 
+// Checks a setup, and adds it up.
+fn team_of(destinations: [Destination], step: Step) -> Team fails SetupError {
+  if destinations.is_empty() { fail :no_destinations }
+
+  var names = Set<Text>(), total_share = 0, placed: Size = 0
+  for destination in destinations {
+    name = destination.name
+    if names.has(name) { fail :duplicate_name(name) }
+    if destination.cap is some(cap) and destination.placed > cap { fail :over_cap(name) }
+    total_share = Share.of(total_share + destination.share) else fail :shares_too_large
+    if placed + destination.placed > max_starting_count { fail :counts_too_large }
+    placed += destination.placed
+    names.add(name)
+  }
+
+  Team { step, size: u32(destinations.size), total_share, placed }
+}
+
+fn Matcher.team(self) -> Team {
+  Team { step: @step, size: u32(@by_name.size), total_share: @total_share, placed: @placed }
+}
+
 // The destinations as they stand now, in the order that they were given. They hold all that has
-// been learned, so a new matcher that's made from them makes the same choices.
-pub fn Matcher.destinations(self) -> List<Destination> { @by_name.values() }
+// been learned, so a new matcher that's made from them makes the same choices. They have nothing
+// `carried` for as long as the counts are enough for that.
+pub fn Matcher.destinations(self) -> List<Destination> {
+  team = @team()
+  are_counts_enough =
+    @by_name.all((_, each) => each.carried(@meters) == team.by_count(each.share, each.placed))
+  @by_name.map(
+    (_, each) => each.destination(if are_counts_enough { none } else { each.carried(@meters) })
+  )
+}
 
 // How each destination is doing against its target, in the order that they were given.
 pub fn Matcher.standings(self) -> List<Standing> {
@@ -195,15 +239,7 @@ pub fn Matcher.handicap(self, name: Str) -> i128? {
   @handicap_of(try @by_name.get(name))
 }
 
-// This is step × surplus × average share ÷ share, rounded down. Dividing by the share makes an item
-// count for more at a small destination, so items that one destination can't take are spread over
-// the others in proportion to their shares, and not equally.
-//
-// It's worked out from the counts each time, so that rounding never builds up.
-fn Matcher.handicap_of(self, destination: Destination) -> i128 {
-  scaled_surplus = i128(destination.placed) * @total_share - i128(@placed) * destination.share
-  (scaled_surplus * @step).floor_div(i128(@by_name.size) * destination.share)
-}
+fn Matcher.handicap_of(self, destination: Member) -> i128 { destination.handicap(@meters).whole }
 
 // Says where an item would go, and changes nothing.
 pub fn Matcher.preview(self, scores: Scores) -> Outcome fails UnknownDestination {
@@ -302,7 +338,12 @@ pub fn Matcher.assign(edit self, scores: Scores) -> Outcome fails UnknownDestina
     scores.map((name, _) => u32(@by_name.position(name) else panic("preview checked the names")))
   )
   if outcome is :placed(placement) {
-    @by_name[placement.destination].placed += 1
+    team = @team()
+    open_share = Share.of(@open_share) else panic("the winner is open")
+    @meters.fall = @meters.fall.plus(team.fall(open_share))
+    edit winner = @by_name[placement.destination]
+    winner.win(team.rise(winner.share), @meters)
+    if not winner.has_room() { @open_share -= winner.share }
     @placed += 1
     @given_up += placement.given_up
   }
@@ -382,9 +423,13 @@ pub spec fn Matcher.has_room_at(self, name: Str) -> Bool {
 }
 
 pub spec fn Matcher.adjusted(self, name: Str, score: Int) -> Int {
-  destination = @by_name.get(name) else return score
-  surplus = destination.placed * @total_share - @placed * destination.share
-  score - (surplus * @step).floor_div(@by_name.size * destination.share)
+  score - @fine_handicap(name).floor_div(1 << 126)
+}
+
+// The handicap with its fraction, in units of 2^-126.
+pub spec fn Matcher.fine_handicap(self, name: Str) -> Int {
+  each = @by_name.get(name) else return 0
+  each.handicap_offset.units() - if @has_room_at(name) { @meters.fall.units() } else { 0 }
 }
 
 // Whether the rule puts `name` at least as high as `other`.

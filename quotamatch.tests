@@ -174,6 +174,19 @@ test "what a full destination can't take is spread in proportion to the other sh
   expect counts(matcher) == [200, 800, 0]
 }
 
+fn handicaps(matcher: Matcher) -> List<i128> { matcher.standings().map(each => each.handicap) }
+
+test "a full destination's handicap stands still, and the others share the fall" {
+  var matcher = Matcher.new(
+    [Destination { name: "a", cap: 2 }, Destination { name: "b" }, Destination { name: "c" }],
+    step: 6,
+  )
+
+  for _ in 0..66 { _ = send(edit matcher, [("a", 0), ("b", 0), ("c", 0)]) }
+  expect counts(matcher) == [2, 32, 32] and handicaps(matcher) == [4, -2, -2]
+  expect Matcher.new(matcher.destinations(), step: 6).standings() == matcher.standings()
+}
+
 test "the most extreme scores, shares and counts are exact" {
   var matcher = Matcher.new(
     [
@@ -352,5 +365,38 @@ test "a large share that's never used makes the step larger for the others" (
   var alone = Matcher.new(pair, step: 10)
   for (a, b) in items {
     expect send(edit crowded, [("a", a), ("b", b)]) == send(edit alone, [("a", a), ("b", b)])
+  }
+}
+
+type LargeShare = Int where 1 <= it <= 1 << 30
+type LargeCount = Int where 0 <= it <= 1 << 53
+
+test "until a destination is full, the counts give the standings and are all that's saved" (
+  starts: [(LargeShare, LargeCount); 3],
+  step: Step,
+  items: List<[Points?; 3]>,
+) {
+  var team = List.filled_by(3, at => Destination {
+    name: three_names[at],
+    share: starts[at].0,
+    placed: starts[at].1,
+  })
+
+  var matcher = Matcher.new(team, step)
+  total_share = team.sum(each => Int(each.share))
+  for item in items {
+    if matcher.assign(scores_of(item)) is :placed(to) {
+      for edit each in team {
+        if each.name == to.destination { each.placed += 1 }
+      }
+    }
+
+    expect matcher.destinations() == team
+    for at, standing in matcher.standings() {
+      share = team[at].share
+      surplus = i128(standing.placed) * total_share - i128(matcher.placed) * share
+      expect standing.handicap == (surplus * step).floor_div(3 * share)
+      expect standing.target == F64(matcher.placed) * F64(share) / F64(total_share)
+    }
   }
 }

@@ -54,7 +54,7 @@ internal proof fn balanced_is_near_target(matcher: Matcher, name: Str, spread: I
   pairs_add_up(a, all, scale, allowance)
 }
 
-spec fn is_pair_close(a: Destination, b: Destination, scale: Int, allowance: Int) -> Bool {
+spec fn is_pair_close(a: Member, b: Member, scale: Int, allowance: Int) -> Bool {
   ahead = a.placed * b.share - b.placed * a.share
   (ahead - b.share) * scale < allowance * b.share
     and (-ahead - a.share) * scale < allowance * b.share
@@ -77,7 +77,7 @@ proof fn pair_is_close(matcher: Matcher, name: Str, rival: Str, spread: Int) {
   below_quotient(matcher.ahead(rival, name) - a.share, scale, limit)
 }
 
-proof fn pairs_add_up(a: Destination, all: [Destination], scale: Int, allowance: Int) {
+proof fn pairs_add_up(a: Member, all: [Member], scale: Int, allowance: Int) {
   require every b in all { is_pair_close(a, b, scale, allowance) }
 
   spec total = all.sum(b => b.share)
