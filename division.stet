@@ -1,30 +1,36 @@
-// Divides items among the destinations by share, giving none more than its cap has room for.
+// Divides items among the destinations by weight, giving none more than it has room for.
 
 part proofs/full
 
-import ./quotamatch { Destination }
+pub type Weight = i128 where it >= 0
 
-// Each destination's part is `items` × its share ÷ `shares`, or its room if that's less. These are
-// the items and the shares that are left once the destinations that are held to their room are out.
-pub data Division { items: Size, shares: Size }
+// What the report needs to know of a destination. Without a weight, it can't have any room.
+pub data Quota { name: Text, weight: Weight, room: Size } where weight > 0 or room == 0
 
-// The destinations have the counts that they started with, so their room is for all of `total`.
-pub fn divide(total: Size, destinations: [Destination]) -> Division {
-  claim result.is_of(total, destinations)
-  claim if destinations.size > 0 { result.is_team_full() == is_too_many(total, destinations) } by {
-    full_means_too_many(result, total, destinations)
+// Each destination's part is `items` × its weight ÷ `weights`, or its room if that's less. These
+// are the items and the weights that are left once the destinations that are held to their room are
+// out.
+pub data Division { items: Size, weights: Weight }
+
+// A weight may have been rounded, which mustn't tip a whole target over to the next item. So a part
+// that's within one tick of a whole number counts as that number. Plain shares add up to less than
+// 2^32, so their parts are never that close unless they're whole.
+const ticks_per_item: i128 = 1 << 33
+
+pub fn divide(total: Size, quotas: [Quota]) -> Division {
+  claim result.is_of(total, quotas)
+  claim result.is_team_full() == is_too_many(total, quotas) by {
+    full_means_too_many(result, total, quotas)
   }
 
-  // Nobody is held in the first round. Each later one about halves either the shares that are left
+  // Nobody is held in the first round. Each later one about halves either the weights that are left
   // or the items that don't fit, so there are only dozens, however many caps there are.
-  var division = Division { items: 0, shares: 1 }
+  var division = Division { items: 0, weights: 1 }
   loop {
-    held_items = destinations.sum(each => i128(division.held_to(each) else 0))
-    free_shares =
-      destinations.sum(each => if division.held_to(each) is none { i128(each.share) } else { 0 })
+    held_items = quotas.sum(each => if division.holds(each) { i128(each.room) } else { 0 })
     next = Division {
       items: Size.of(total - held_items) else panic("a destination is held to less than its part"),
-      shares: Size.of(free_shares) else panic("the shares add up to less than 2^32"),
+      weights: division.free_weights(quotas),
     }
 
     if next == division { return division }
@@ -33,55 +39,66 @@ pub fn divide(total: Size, destinations: [Destination]) -> Division {
 }
 
 // Whether there are more items than all of the destinations have room for.
-pub fn Division.is_team_full(self) -> Bool { @shares == 0 }
+pub fn Division.is_team_full(self) -> Bool { @weights == 0 and @items > 0 }
 
 // The destination's part, in whole items.
-pub fn Division.target(self, destination: Destination, rounding: Round) -> Size {
-  claim if rounding == :floor { result == @low(destination) }
-  claim if rounding == :ceiling { result == @high(destination) }
+pub fn Division.target(self, quota: Quota, rounding: Round) -> Size {
+  claim if rounding == :floor { result == @low(quota) }
+  claim if rounding == :ceiling { result == @high(quota) }
 
-  part = @held_to(destination) else @items.mul_div(destination.share, @shares, rounding)
-  if part is some(items) and Size.of(items) is some(target) { return target }
-  panic("a part is between none of the items and all of them")
+  if @holds(quota) or @weights == 0 { return quota.room }
+  ticks = (@items * ticks_per_item).mul_div(quota.weight, @weights, rounding)
+    else panic("a part is at most all of the items")
+  nudge = if rounding == :floor { 1 } else { ticks_per_item - 2 }
+  Size.of((ticks + nudge) / ticks_per_item) else panic("a part is at most all of the items")
 }
 
-// The destination's room if its part would be more than that, or else none.
-fn Division.held_to(self, destination: Destination) -> Int? {
-  room = (try destination.cap) - destination.placed
-  if i128(@items) * destination.share > i128(room) * @shares { room } else { none }
+// Whether the destination's part would be more than its room.
+fn Division.holds(self, quota: Quota) -> Bool {
+  claim result == @overfills(quota)
+
+  if @weights == 0 { return @items > 0 and quota.weight > 0 }
+  part = i128(@items).mul_div(quota.weight, @weights, :ceiling) else return true
+  part > quota.room
+}
+
+fn Division.free_weights(self, quotas: [Quota]) -> Weight {
+  claim result == quotas.sum(each => if @overfills(each) { 0 } else { each.weight })
+
+  var weights: Weight = 0
+  for each in quotas {
+    if @holds(each) { continue }
+    weights = weights.checked_add(each.weight) else panic("the weights fit in 128 bits")
+  }
+
+  weights
 }
 
 // The claims above are written in terms of these definitions, which are never compiled.
 
 // Those that are held have their room, and all the other items are divided among all the others. If
 // there are no others, then the team is full, and those items are left over.
-pub spec fn Division.is_of(self, total: Int, destinations: [Destination]) -> Bool {
-  @items == total - destinations.sum(each => if @overfills(each) { room_of(each) } else { 0 })
-    and @shares == destinations.sum(each => if @overfills(each) { 0 } else { each.share })
+pub spec fn Division.is_of(self, total: Int, quotas: [Quota]) -> Bool {
+  @items == total - quotas.sum(each => if @overfills(each) { each.room } else { 0 })
+    and @weights == quotas.sum(each => if @overfills(each) { 0 } else { each.weight })
 }
 
-pub spec fn is_too_many(total: Int, destinations: [Destination]) -> Bool {
-  (every each in destinations { each.cap is not none })
-    and destinations.sum(each => room_of(each)) < total
+pub spec fn is_too_many(total: Int, quotas: [Quota]) -> Bool {
+  quotas.sum(each => each.room) < total
 }
 
-pub spec fn Division.overfills(self, destination: Destination) -> Bool {
-  destination.cap is not none and @items * destination.share > room_of(destination) * @shares
+pub spec fn Division.overfills(self, quota: Quota) -> Bool {
+  @items * quota.weight > quota.room * @weights
 }
 
-// This only means something for a destination that has a cap.
-pub spec fn room_of(destination: Destination) -> Int {
-  (destination.cap else 0) - destination.placed
+// The destination's target, rounded down from 2^-33 above its part.
+pub spec fn Division.low(self, quota: Quota) -> Int {
+  if @overfills(quota) or @weights == 0 { return quota.room }
+  (@items * quota.weight * (1 << 33) + @weights).floor_div(@weights * (1 << 33))
 }
 
-// The destination's target, rounded down.
-pub spec fn Division.low(self, destination: Destination) -> Int {
-  if @overfills(destination) or @shares == 0 { return room_of(destination) }
-  (@items * destination.share).floor_div(@shares)
-}
-
-// The destination's target, rounded up.
-pub spec fn Division.high(self, destination: Destination) -> Int {
-  if @overfills(destination) or @shares == 0 { return room_of(destination) }
-  (@items * destination.share).ceil_div(@shares)
+// The destination's target, rounded up from 2^-33 below its part.
+pub spec fn Division.high(self, quota: Quota) -> Int {
+  if @overfills(quota) or @weights == 0 { return quota.room }
+  -(@weights - @items * quota.weight * (1 << 33)).floor_div(@weights * (1 << 33))
 }

@@ -1,8 +1,14 @@
-import ./quotamatch { max_total_share }
+import ./proved { plain_quotas }
+import ./quotamatch { Destination, max_total_share }
 
 fn targets_of(total: Size, team: [Destination], rounding: Round) -> List<Int> {
-  division = divide(total, team)
-  team.map(each => Int(division.target(each, rounding)))
+  quotas = plain_quotas(team, total)
+  division = divide(total, quotas)
+  quotas.map(each => Int(division.target(each, rounding)))
+}
+
+fn is_full(total: Size, team: [Destination]) -> Bool {
+  divide(total, plain_quotas(team, total)).is_team_full()
 }
 
 test "a part is compared with its room before it's rounded" {
@@ -16,8 +22,8 @@ test "a part is compared with its room before it's rounded" {
 test "a team is full only with more items than it has room for" {
   team = [Destination { name: "a", cap: 9, placed: 2 }, Destination { name: "b", share: 9, cap: 3 }]
   total = each(0..13)
-  expect divide(total, team).is_team_full() == (total > 10)
-  expect not divide(total, team + [Destination { name: "c" }]).is_team_full()
+  expect is_full(total, team) == (total > 10)
+  expect not is_full(total, team + [Destination { name: "c" }])
   if total >= 10 {
     expect targets_of(total, team, each(:floor, :ceiling)) == [7, 3]
   }
@@ -40,4 +46,20 @@ test "a hundred thousand different caps are filled from the smallest up" {
     List.filled_by(100_000, at => Destination { name: "{at}", cap: Size((at * 7_919) % 100_000) })
   expected = team.map(each => min(Int(each.cap else 0), 90_000))
   expect targets_of(Size(expected.sum()), team, :floor) == expected
+}
+
+test "a part that misses a whole number by the least that shares can is still rounded" {
+  team = [Destination { name: "a" }, Destination { name: "b", share: max_total_share - 1 }]
+  expect targets_of(1, team, :floor) == [0, 0] and targets_of(1, team, :ceiling) == [1, 1]
+}
+
+test "weights that were rounded don't tip a whole target over" {
+  quotas = [
+    Quota { name: "a", weight: (1 << 80) + each(-1, 1), room: 30 },
+    Quota { name: "b", weight: 1 << 81, room: 30 },
+    Quota { name: "never on duty", weight: 0, room: 0 },
+  ]
+
+  rounding: Round = each(:floor, :ceiling)
+  expect quotas.map(quota => Int(divide(30, quotas).target(quota, rounding))) == [10, 20, 0]
 }

@@ -3,6 +3,7 @@
 // An item moves the whole team, but visiting everyone would make placing slow. So whatever they all
 // get goes on a meter, and each member keeps only its offset from that meter.
 
+import ./division { Quota }
 import ./fine { Fine, units_above, units_below }
 import ./quotamatch { Carried, Destination, Share, Step }
 
@@ -11,7 +12,15 @@ pub data Meters {
   fall: Fine = Fine {},
 }
 
-pub data Member { name: Text, share: Share, cap: Size?, placed: Size, handicap_offset: Fine }
+pub data Member {
+  name: Text,
+  share: Share,
+  cap: Size?,
+  placed: Size,
+  // The count that it came with, which uses up room but isn't in the report.
+  starting_count: Size,
+  handicap_offset: Fine,
+}
 
 // The meters have to be at zero.
 pub fn Member.new(destination: Destination, start: Carried) -> Member {
@@ -20,6 +29,7 @@ pub fn Member.new(destination: Destination, start: Carried) -> Member {
     share: destination.share,
     cap: destination.cap,
     placed: destination.placed,
+    starting_count: destination.placed,
     handicap_offset: start.handicap,
   }
 }
@@ -48,6 +58,12 @@ pub fn Member.set_handicap(edit self, handicap: Fine, meters: Meters) {
 }
 
 pub fn Member.carried(self, meters: Meters) -> Carried { Carried { handicap: @handicap(meters) } }
+
+// Its place in a report on `counted` items.
+pub fn Member.quota(self, counted: Size) -> Quota {
+  room = if @cap is some(cap) { min(cap - @starting_count, counted) } else { counted }
+  Quota { name: @name, weight: @share, room: Size.of(room) else panic("a count never falls") }
+}
 
 // Gives it an item. If that fills its cap, its handicap stands still from then on.
 pub fn Member.win(edit self, rise: Fine, meters: Meters) {

@@ -1,10 +1,9 @@
 // Laws about several calls. This file is only here for its proofs, and users can't import it.
-import ./division { Division, divide }
+import ./division { Division, Quota, divide }
 import ./quotamatch {
   Destination, Matcher, OutOfReach, Step, is_valid_setup, Outcome, Scores, higher_is_within_lead,
   is_rivaled, one_more_stays_close, starts_balanced, stays_balanced, balanced_is_near_target,
 }
-import ./reach { has_room_for }
 
 // Adding the same whole number to all of an item's scores changes neither where it goes nor the
 // score given up. The two items may list their destinations in different orders.
@@ -153,7 +152,12 @@ pub fn no_assignment_beats_the_report(
 
   proved require every at, scores in items { scores.has(choices[at]) }
   claim succeeds and every found in result {
-    misses(choices, found, destinations, divide(items.size, destinations))
+    misses(
+      choices,
+      found,
+      plain_quotas(destinations, items.size),
+      divide(items.size, plain_quotas(destinations, items.size)),
+    )
   }
 
   var matcher = Matcher.new(destinations, step)
@@ -171,23 +175,32 @@ pub fn no_assignment_beats_the_report(
   matcher.out_of_reach()
 }
 
+// The shares, and the room that the caps leave for `total` items.
+pub fn plain_quotas(destinations: [Destination], total: Size) -> List<Quota> {
+  destinations.map(each => Quota {
+    name: each.name,
+    weight: each.share,
+    room: if each.cap is some(cap) { min(cap - each.placed, total) } else { total },
+  })
+}
+
 // Whether this assignment misses the group's target, and comes no closer than the report says.
 pub spec fn misses(
   choices: [Text],
   found: OutOfReach,
-  destinations: [Destination],
+  quotas: [Quota],
   division: Division,
 ) -> Bool {
   given = choices.count(name => found.destinations.has(name))
   match found.problem {
     :too_few_eligible => given <= found.closest < found.target
-      and found.target == destinations.sum(each => if found.destinations.has(each.name) {
+      and found.target == quotas.sum(each => if found.destinations.has(each.name) {
         division.low(each)
       } else {
         0
       })
     :too_many_exclusive => given >= found.closest > found.target
-      and found.target == destinations.sum(each => if found.destinations.has(each.name) {
+      and found.target == quotas.sum(each => if found.destinations.has(each.name) {
         division.high(each)
       } else {
         0
@@ -203,7 +216,7 @@ pub fn report_stays_within_caps(
   items: [Scores],
 ) -> List<OutOfReach> {
   proved require is_valid_setup(destinations)
-  claim succeeds and every found in result { has_room_for(found, destinations) }
+  claim succeeds and every found in result { is_within_caps(found, destinations) }
 
   var matcher = Matcher.new(destinations, step)
   for scores in items {
@@ -211,4 +224,15 @@ pub fn report_stays_within_caps(
   }
 
   matcher.out_of_reach()
+}
+
+// Whether the group's caps, less the counts that it started with, leave room for its target.
+pub spec fn is_within_caps(found: OutOfReach, destinations: [Destination]) -> Bool {
+  (any each in destinations { found.destinations.has(each.name) and each.cap is none })
+    or found.target
+      <= destinations.sum(each => if found.destinations.has(each.name) and each.cap is some(cap) {
+        cap - each.placed
+      } else {
+        0
+      })
 }

@@ -9,16 +9,12 @@ pub module
 
 part proofs/lead, proofs/targets
 
-import ./division { divide, is_too_many }
+import ./division { Quota, divide, is_too_many }
 import ./fine
 import ./member { Member, Meters, Team }
 import ./reach
 
 must only panic explicitly
-
-pub type Fraction = fine.Fraction
-
-pub type Whole = fine.Whole
 
 // A count is a Size, so starting at half of its range leaves more room than any run could use up.
 const max_starting_count = 1 << 55
@@ -46,6 +42,8 @@ pub data Carried { handicap: Fine }
 
 // A whole number, and a fraction in units of 2^-126.
 pub type Fine = fine.Fine
+pub type Whole = fine.Whole
+pub type Fraction = fine.Fraction
 
 pub fn Destination.has_room(self) -> Bool {
   cap = @cap else return true
@@ -115,8 +113,6 @@ pub type Matcher {
   // The score given up for balance, over all the items that this matcher has placed.
   pub readonly given_up: i128 = 0,
   arrivals: reach.Tally,
-  // The destinations with the counts that they started with, which the report's targets allow for.
-  at_start: List<Destination>,
 } where 1 <= by_name.size <= total_share
   // Hard caps are never exceeded.
   claim every _, destination in @by_name {
@@ -125,7 +121,6 @@ pub type Matcher {
 
   // A name in an item's scores means the destination that was given with that name.
   claim every name, destination in @by_name { destination.name == name }
-  claim @at_start.map(destination => destination.name) == @by_name.keys()
 
   // The totals agree with the destinations, so no item is lost or counted twice.
   claim @placed == @by_name.values().sum(destination => destination.placed)
@@ -172,7 +167,6 @@ pub fn Matcher.new(destinations: [Destination], step: Step) -> Matcher fails Set
     open_share,
     placed: team.placed,
     arrivals: reach.Tally.new(),
-    at_start: destinations,
   }
 }
 
@@ -331,7 +325,6 @@ pub fn Matcher.assign(edit self, scores: Scores) -> Outcome fails UnknownDestina
 
   // The destinations stay in the order that they were given.
   claim @names() == (old self).names()
-  claim @at_start == old @at_start
 
   outcome = @preview(scores)
   @arrivals.add(
@@ -361,18 +354,20 @@ pub fn Matcher.assign(edit self, scores: Scores) -> Outcome fails UnknownDestina
 // This solves two flow problems, so call it for a report, and not for each item.
 pub fn Matcher.out_of_reach(self) -> List<OutOfReach> {
   claim every found in result {
-    @arrivals.bears_out(found, @at_start, divide(@arrivals.total, @at_start))
+    @arrivals.bears_out(found, @quotas(), divide(@arrivals.total, @quotas()))
   }
 
-  claim every found in result { reach.has_room_for(found, @at_start) }
+  claim every found in result { reach.has_room_for(found, @quotas()) }
 
   // A team that's simply full isn't blamed for the items that it has no room for.
-  claim if is_too_many(@items_seen(), @at_start) {
+  claim if is_too_many(@items_seen(), @quotas()) {
     every found in result { found.problem == :too_few_eligible }
   }
 
-  @arrivals.out_of_reach(@at_start)
+  @arrivals.out_of_reach(@quotas())
 }
+
+fn Matcher.quotas(self) -> List<Quota> { @by_name.map((_, each) => each.quota(@arrivals.total)) }
 
 type Bid { name: Str, score: Int, adjusted: i128 }
 
@@ -486,7 +481,13 @@ pub spec fn is_rivaled(scores: Scores, favorite: Str, rival: Str, lead: Int) -> 
 }
 
 pub spec fn Matcher.started_with(self, destinations: [Destination]) -> Bool {
-  @at_start == destinations
+  @by_name.size == destinations.size and every at, each in destinations {
+    now = @by_name.values()[at]
+    now.name == each.name
+      and now.share == each.share
+      and now.cap == each.cap
+      and now.starting_count == each.placed
+  }
 }
 
 pub spec fn Matcher.has_no_caps(self) -> Bool {
@@ -530,6 +531,7 @@ pub spec fn Matcher.has_one_more(self, before: Matcher, winner: Str) -> Bool {
         and now.name == was.name
         and now.share == was.share
         and now.cap == was.cap
+        and now.starting_count == was.starting_count
         and now.placed == was.placed + (if name == winner { 1 } else { 0 })
     }
 }

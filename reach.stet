@@ -3,9 +3,8 @@
 part proofs/groups
 
 import ./bottlenecks { Bottleneck, Sender, are_rising_below, is_bottleneck, sum_at }
-import ./division { Division, divide, is_too_many }
+import ./division { Division, Quota, divide, is_too_many }
 import ./lookup { id_of, item_at }
-import ./quotamatch { Destination }
 
 pub type Problem = too_few_eligible | too_many_exclusive
 
@@ -63,38 +62,34 @@ pub fn Tally.add(edit self, take eligible: List<u32>) {
   @total += 1
 }
 
-// The destinations have the counts that they had before any of these items.
-//
 // If all the lower targets can be met, and all the upper ones can, then one assignment meets both
 // (the Mendelsohn-Dulmage theorem). So these two searches miss nothing.
-pub fn Tally.out_of_reach(self, destinations: [Destination]) -> List<OutOfReach> {
-  proved require destinations.all_distinct(destination => destination.name)
-  claim every found in result {
-    @bears_out(found, destinations, divide(@total, destinations))
+pub fn Tally.out_of_reach(self, quotas: [Quota]) -> List<OutOfReach> {
+  proved require quotas.all_distinct(quota => quota.name)
+  claim every found in result { @bears_out(found, quotas, divide(@total, quotas)) }
+
+  claim every found in result { has_room_for(found, quotas) } by {
+    targets_fit(found, quotas, divide(@total, quotas))
   }
 
-  claim every found in result { has_room_for(found, destinations) } by {
-    targets_fit(found, destinations, divide(@total, destinations))
-  }
-
-  claim if destinations.size > 0 and is_too_many(@total, destinations) {
+  claim if is_too_many(@total, quotas) {
     every found in result { found.problem == :too_few_eligible }
   }
 
-  division = divide(@total, destinations)
-  starved = @starved(destinations, division)
+  division = divide(@total, quotas)
+  starved = @starved(quotas, division)
 
   // A full team has too many items whoever is eligible for them.
-  if division.is_team_full() { starved } else { starved + @flooded(destinations, division) }
+  if division.is_team_full() { starved } else { starved + @flooded(quotas, division) }
 }
 
 // Each destination asks the sets that it's in for its target.
-fn Tally.starved(self, destinations: [Destination], division: Division) -> List<OutOfReach> {
-  proved require destinations.all_distinct(destination => destination.name)
-  claim every found in result { @bears_out(found, destinations, division) }
+fn Tally.starved(self, quotas: [Quota], division: Division) -> List<OutOfReach> {
+  proved require quotas.all_distinct(quota => quota.name)
+  claim every found in result { @bears_out(found, quotas, division) }
   claim every found in result { found.problem == :too_few_eligible }
 
-  targets = destinations.map(destination => division.target(destination, :floor))
+  targets = quotas.map(quota => division.target(quota, :floor))
   var senders = targets.map(amount => Sender { amount, receivers: [] })
   spec sets = @counts.keys()
   for set, eligible in @counts.keys() {
@@ -114,19 +109,19 @@ fn Tally.starved(self, destinations: [Destination], division: Division) -> List<
     .flat_map(group => [group] + starved_members(senders, counts, group))
   prove every group in groups {
     @is_starved(
-      destinations,
+      quotas,
       division,
-      names_of(destinations, group.senders),
+      names_of(quotas, group.senders),
       sum_at(targets, group.senders),
       sum_at(counts, group.receivers),
     )
   } by {
-    starved_is_true(self, destinations, division, targets, senders, group)
+    starved_is_true(self, quotas, division, targets, senders, group)
   }
 
   groups.map(group => OutOfReach {
     problem: :too_few_eligible,
-    destinations: names_at(destinations, group.senders),
+    destinations: names_at(quotas, group.senders),
     target: total_at(targets, group.senders),
     closest: total_at(counts, group.receivers),
   })
@@ -142,30 +137,30 @@ fn starved_members(senders: [Sender], counts: [Size], group: Bottleneck) -> List
 }
 
 // Each set sends its items to its destinations, which take no more than their targets.
-fn Tally.flooded(self, destinations: [Destination], division: Division) -> List<OutOfReach> {
-  proved require destinations.all_distinct(destination => destination.name)
-  claim every found in result { @bears_out(found, destinations, division) }
+fn Tally.flooded(self, quotas: [Quota], division: Division) -> List<OutOfReach> {
+  proved require quotas.all_distinct(quota => quota.name)
+  claim every found in result { @bears_out(found, quotas, division) }
 
-  targets = destinations.map(destination => division.target(destination, :ceiling))
+  targets = quotas.map(quota => division.target(quota, :ceiling))
   senders = @counts.map((eligible, amount) => Sender { amount, receivers: eligible })
   counts = @counts.values()
   groups = bottlenecks.find(senders, targets)
     .flat_map(group => [group] + flooded_members(senders, targets, group))
   prove every group in groups {
     @is_flooded(
-      destinations,
+      quotas,
       division,
-      names_of(destinations, group.receivers),
+      names_of(quotas, group.receivers),
       sum_at(targets, group.receivers),
       sum_at(counts, group.senders),
     )
   } by {
-    flooded_is_true(self, destinations, division, targets, senders, group)
+    flooded_is_true(self, quotas, division, targets, senders, group)
   }
 
   groups.map(group => OutOfReach {
     problem: :too_many_exclusive,
-    destinations: names_at(destinations, group.receivers),
+    destinations: names_at(quotas, group.receivers),
     target: total_at(targets, group.receivers),
     closest: total_at(counts, group.senders),
   })
@@ -183,10 +178,10 @@ fn flooded_members(senders: [Sender], targets: [Size], group: Bottleneck) -> Lis
     .sorted_by(member => member.receivers)
 }
 
-fn names_at(destinations: [Destination], positions: [Int]) -> List<Text> {
-  claim result == names_of(destinations, positions)
+fn names_at(quotas: [Quota], positions: [Int]) -> List<Text> {
+  claim result == names_of(quotas, positions)
 
-  positions.map(position => item_at(destinations, position).name)
+  positions.map(position => item_at(quotas, position).name)
 }
 
 fn total_at(amounts: [Size], positions: [Int]) -> Size {
@@ -212,55 +207,42 @@ pub spec fn Tally.only_for(self, names: [Text], group: [Text]) -> Int {
 }
 
 // Whether a line of the report is true of the items that were tallied.
-pub spec fn Tally.bears_out(
-  self,
-  found: OutOfReach,
-  destinations: [Destination],
-  division: Division,
-) -> Bool {
+pub spec fn Tally.bears_out(self, found: OutOfReach, quotas: [Quota], division: Division) -> Bool {
   match found.problem {
     :too_few_eligible =>
-      @is_starved(destinations, division, found.destinations, found.target, found.closest)
+      @is_starved(quotas, division, found.destinations, found.target, found.closest)
     :too_many_exclusive =>
-      @is_flooded(destinations, division, found.destinations, found.target, found.closest)
+      @is_flooded(quotas, division, found.destinations, found.target, found.closest)
   }
 }
 
 pub spec fn Tally.is_starved(
   self,
-  destinations: [Destination],
+  quotas: [Quota],
   division: Division,
   group: [Text],
   target: Int,
   closest: Int,
 ) -> Bool {
-  @eligible_for(destinations.map(each => each.name), group) <= closest < target
-    and target
-      == destinations.sum(each => if group.has(each.name) { division.low(each) } else { 0 })
+  @eligible_for(quotas.map(each => each.name), group) <= closest < target
+    and target == quotas.sum(each => if group.has(each.name) { division.low(each) } else { 0 })
 }
 
 pub spec fn Tally.is_flooded(
   self,
-  destinations: [Destination],
+  quotas: [Quota],
   division: Division,
   group: [Text],
   target: Int,
   closest: Int,
 ) -> Bool {
-  @only_for(destinations.map(each => each.name), group) >= closest > target
-    and target
-      == destinations.sum(each => if group.has(each.name) { division.high(each) } else { 0 })
+  @only_for(quotas.map(each => each.name), group) >= closest > target
+    and target == quotas.sum(each => if group.has(each.name) { division.high(each) } else { 0 })
 }
 
-// Whether the group's caps, less the counts that it started with, leave room for its target.
-pub spec fn has_room_for(found: OutOfReach, destinations: [Destination]) -> Bool {
-  (any each in destinations { found.destinations.has(each.name) and each.cap is none })
-    or found.target
-      <= destinations.sum(each => if found.destinations.has(each.name) and each.cap is some(cap) {
-        cap - each.placed
-      } else {
-        0
-      })
+// Whether the group has room for its target.
+pub spec fn has_room_for(found: OutOfReach, quotas: [Quota]) -> Bool {
+  found.target <= quotas.sum(each => if found.destinations.has(each.name) { each.room } else { 0 })
 }
 
 pub spec fn is_inside(set: [u32], names: [Text], group: [Text]) -> Bool {

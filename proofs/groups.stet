@@ -1,8 +1,8 @@
 // Why a bottleneck, which is a set of positions, makes a true line of the report.
 part of reach
 
-spec fn names_of(destinations: [Destination], positions: [Int]) -> [Text] {
-  positions.map(position => if destinations.get(position) is some(each) { each.name } else { "" })
+spec fn names_of(quotas: [Quota], positions: [Int]) -> [Text] {
+  positions.map(position => if quotas.get(position) is some(each) { each.name } else { "" })
 }
 
 // Whether each destination in `eligible` asks the set at position `set` for items.
@@ -14,29 +14,29 @@ spec fn asks(senders: [Sender], eligible: [u32], set: Int) -> Bool {
 
 proof fn starved_is_true(
   tally: Tally,
-  destinations: [Destination],
+  quotas: [Quota],
   division: Division,
   targets: [Size],
   senders: [Sender],
   group: Bottleneck,
 ) {
-  require destinations.all_distinct(each => each.name)
-  require targets.size == destinations.size, senders.size == targets.size
-  require every at, each in destinations { targets[at] == division.low(each) }
+  require quotas.all_distinct(each => each.name)
+  require targets.size == quotas.size, senders.size == targets.size
+  require every at, each in quotas { targets[at] == division.low(each) }
 
   require every at, sender in senders { sender.amount == targets[at] }
   require every set, eligible in tally.counts.keys() { asks(senders, eligible, set) }
   require is_bottleneck(senders, tally.counts.values(), group)
   claim tally.is_starved(
-    destinations,
+    quotas,
     division,
-    names_of(destinations, group.senders),
+    names_of(quotas, group.senders),
     sum_at(targets, group.senders),
     sum_at(tally.counts.values(), group.receivers),
   )
 
-  names = destinations.map(each => each.name)
-  members = names_of(destinations, group.senders)
+  names = quotas.map(each => each.name)
+  members = names_of(quotas, group.senders)
   entries = tally.counts.entry_list()
 
   // Every set that has one of the group in it is among the bottleneck's receivers.
@@ -51,7 +51,7 @@ proof fn starved_is_true(
     group.receivers,
   )
   compare_sums(
-    destinations,
+    quotas,
     each => if members.has(each.name) { division.low(each) } else { 0 },
     targets,
     group.senders,
@@ -60,15 +60,15 @@ proof fn starved_is_true(
 
 proof fn flooded_is_true(
   tally: Tally,
-  destinations: [Destination],
+  quotas: [Quota],
   division: Division,
   targets: [Size],
   senders: [Sender],
   group: Bottleneck,
 ) {
-  require destinations.all_distinct(each => each.name)
-  require targets.size == destinations.size, senders.size == tally.counts.size
-  require every at, each in destinations { targets[at] == division.high(each) }
+  require quotas.all_distinct(each => each.name)
+  require targets.size == quotas.size, senders.size == tally.counts.size
+  require every at, each in quotas { targets[at] == division.high(each) }
 
   require every set, entry in tally.counts.entry_list() {
     senders[set].amount == entry.value and senders[set].receivers == entry.key
@@ -76,15 +76,15 @@ proof fn flooded_is_true(
 
   require is_bottleneck(senders, targets, group)
   claim tally.is_flooded(
-    destinations,
+    quotas,
     division,
-    names_of(destinations, group.receivers),
+    names_of(quotas, group.receivers),
     sum_at(targets, group.receivers),
     sum_at(tally.counts.values(), group.senders),
   )
 
-  names = destinations.map(each => each.name)
-  members = names_of(destinations, group.receivers)
+  names = quotas.map(each => each.name)
+  members = names_of(quotas, group.receivers)
   entries = tally.counts.entry_list()
 
   // Every set that's among the bottleneck's senders has nobody outside the group.
@@ -99,7 +99,7 @@ proof fn flooded_is_true(
     group.senders,
   )
   compare_sums(
-    destinations,
+    quotas,
     each => if members.has(each.name) { division.high(each) } else { 0 },
     targets,
     group.receivers,
@@ -107,24 +107,16 @@ proof fn flooded_is_true(
 }
 
 // No target is above its room, whichever way it's rounded, and so nor is their total.
-proof fn targets_fit(found: OutOfReach, destinations: [Destination], division: Division) {
-  require found.target == destinations.sum(each => if found.destinations.has(each.name) {
-    division.low(each)
-  } else {
-    0
-  })
-    or found.target == destinations.sum(each => if found.destinations.has(each.name) {
-      division.high(each)
-    } else {
-      0
-    })
+proof fn targets_fit(found: OutOfReach, quotas: [Quota], division: Division) {
+  require found.target
+      == quotas.sum(each => if found.destinations.has(each.name) { division.low(each) } else { 0 })
+    or found.target
+      == quotas.sum(each => if found.destinations.has(each.name) { division.high(each) } else { 0 })
 
-  claim has_room_for(found, destinations)
+  claim has_room_for(found, quotas)
 
-  prove every each in destinations {
-    if each.cap is some(cap) {
-      division.low(each) <= division.high(each) <= cap - each.placed
-    }
+  prove every each in quotas {
+    division.low(each) <= each.room and division.high(each) <= each.room
   }
 }
 
