@@ -60,7 +60,7 @@ pub fn rebuilding_changes_nothing(matcher: Matcher, step: Step, scores: Scores) 
 // ahead of that rival than its lead in score pays for.
 pub fn favorite_is_not_swamped(edit matcher: Matcher, scores: Scores, rival: Str) -> Outcome {
   claim if succeeds and result is :placed(winner) and scores.get(rival) is some(rival_score) {
-    if (old matcher).has_room_at(rival) {
+    if (old matcher).is_open(rival) {
       (old matcher).is_within_lead(winner.destination, rival, winner.score - rival_score)
     }
   }
@@ -68,7 +68,7 @@ pub fn favorite_is_not_swamped(edit matcher: Matcher, scores: Scores, rival: Str
   spec before = matcher
   outcome = matcher.assign(scores)
   if outcome is :placed(winner) and scores.get(rival) is some(rival_score) {
-    prove if before.has_room_at(rival) {
+    prove if before.is_open(rival) {
       before.is_within_lead(winner.destination, rival, winner.score - rival_score)
     } by {
       higher_is_within_lead(before, winner.destination, winner.score, rival, rival_score)
@@ -93,14 +93,14 @@ pub fn favorite_stays_close(
   proved require every scores in items { is_rivaled(scores, favorite, rival, lead) }
   spec limit =
     max((old matcher).ahead(favorite, rival), (old matcher).most_ahead(favorite, rival, lead))
-  claim if matcher.has_room_at(rival) { matcher.ahead(favorite, rival) <= limit }
+  claim if matcher.is_open(rival) { matcher.ahead(favorite, rival) <= limit }
 
   for scores in items {
     invariant matcher.knows(favorite), matcher.knows(rival)
     invariant matcher.most_ahead(favorite, rival, lead) <= limit
 
     // A rival that's full stays full, so one that has room now had room for every earlier item.
-    invariant if matcher.has_room_at(rival) { matcher.ahead(favorite, rival) <= limit }
+    invariant if matcher.is_open(rival) { matcher.ahead(favorite, rival) <= limit }
 
     spec before = matcher
     outcome = matcher.assign(scores) catch _ { continue }

@@ -7,11 +7,11 @@
 
 pub module
 
-part proofs/lead, proofs/targets
+part changes, proofs/lead, proofs/targets
 
 import ./division { Quota, divide, is_too_many }
 import ./fine
-import ./member { Member, Meters, Team }
+import ./member { Member, Meters, Team, per_share }
 import ./reach
 
 must only panic explicitly
@@ -34,11 +34,13 @@ pub data Destination {
   cap: Size? = none,
   // How many items it has. Set this to carry on from an earlier run.
   placed: Size = 0,
+  // A paused destination is treated as left out of every item's scores.
+  is_paused: Bool = false,
   // What it has learned, if the counts no longer say that. `Matcher.destinations` fills this in.
   carried: Carried? = none,
 }
 
-pub data Carried { handicap: Fine }
+pub data Carried { handicap: Fine, target: Fine }
 
 // A whole number, and a fraction in units of 2^-126.
 pub type Fine = fine.Fine
@@ -67,10 +69,12 @@ pub type Outcome = placed(Placement) | unplaced(Unplaced)
 pub data Standing {
   name: Text,
   placed: Size,
-  // Its share of the items that have been placed. The difference is its surplus or shortfall.
+  // Its share of the items that were placed while it was on duty. The difference is its surplus or
+  // shortfall.
   target: F64,
   handicap: i128,
   has_room: Bool,
+  is_paused: Bool = false,
 }
 
 pub type OutOfReach = reach.OutOfReach
@@ -105,7 +109,8 @@ pub type Matcher {
   by_name: Map<Text, Member>,
   step: Step,
   total_share: Share,
-  // The total share of those that are open.
+  // The total share of those that are on duty, and of those that also have room.
+  duty_share: Size,
   open_share: Size,
   meters: Meters = Meters {},
   // How many items the destinations have in all.
@@ -125,7 +130,9 @@ pub type Matcher {
   // The totals agree with the destinations, so no item is lost or counted twice.
   claim @placed == @by_name.values().sum(destination => destination.placed)
   claim @total_share == @by_name.values().sum(destination => destination.share)
+  claim @duty_share == @by_name.values().sum(destination => destination.duty_share())
   claim @open_share == @by_name.values().sum(destination => destination.open_share())
+  claim @meters.counted == @arrivals.total
 
   // Two Ints differ by less than 2^64, so this total can't overflow.
   claim 0 <= @given_up <= @placed * (1 << 64)
@@ -152,10 +159,11 @@ pub fn Matcher.new(destinations: [Destination], step: Step) -> Matcher fails Set
   }
 
   team = team_of(destinations, step)
-  var by_name = Map<Text, Member>(), open_share: Size = 0
+  var by_name = Map<Text, Member>(), duty_share: Size = 0, open_share: Size = 0
   for destination in destinations {
     start = destination.carried else team.by_count(destination.share, destination.placed)
     joined = Member.new(destination, start)
+    duty_share += joined.duty_share()
     open_share += joined.open_share()
     by_name[destination.name] = joined
   }
@@ -164,6 +172,7 @@ pub fn Matcher.new(destinations: [Destination], step: Step) -> Matcher fails Set
     by_name,
     step,
     total_share: team.total_share,
+    duty_share,
     open_share,
     placed: team.placed,
     arrivals: reach.Tally.new(),
@@ -210,16 +219,25 @@ pub fn Matcher.standings(self) -> List<Standing> {
   claim every standing in result {
     standing.placed == @by_name[standing.name].placed
       and standing.has_room == @has_room_at(standing.name)
+      and standing.is_paused == not @is_on_duty(standing.name)
       and standing.handicap == -@adjusted(standing.name, 0)
   }
 
   @by_name.map((name, destination) => Standing {
     name,
     placed: destination.placed,
-    target: F64(@placed) * F64(destination.share) / F64(@total_share),
+    target: @target_of(destination),
     handicap: @handicap_of(destination),
     has_room: destination.has_room(),
+    is_paused: destination.is_paused,
   })
+}
+
+// A target that's a plain share is worked out as one, since the last bit of a float could differ.
+fn Matcher.target_of(self, destination: Member) -> F64 {
+  target = destination.target(@meters)
+  if target != @team().plain_target(destination.share) { return target.to_float() }
+  F64(@placed) * F64(destination.share) / F64(@total_share)
 }
 
 // The points that will be subtracted from this destination's next score, or none if there's no such
@@ -244,32 +262,34 @@ pub fn Matcher.preview(self, scores: Scores) -> Outcome fails UnknownDestination
     @is_top_score(scores, placement.score + placement.given_up)
   }
 
-  var leader: Bid? = none, top_score = Int.min_value()
+  var leader: Bid? = none, top_score = Int.min_value(), is_anyone_on_duty = false
   for name, score in scores {
     invariant every seen, _ in scores { _rest.has(seen) or @by_name.has(seen) }
     invariant if leader is some(bid) {
       scores.get(bid.name) == bid.score
-        and @has_room_at(bid.name)
+        and @is_open(bid.name)
         and bid.adjusted == @adjusted(bid.name, bid.score)
     }
 
     invariant every seen, its_score in scores {
-      if not _rest.has(seen) and @has_room_at(seen) {
+      if not _rest.has(seen) and @is_open(seen) {
         leader is some(bid) and @prefers(bid.name, bid.score, seen, its_score)
       }
     }
 
     invariant every seen, its_score in scores {
-      if not _rest.has(seen) and @has_room_at(seen) { its_score <= top_score }
+      if not _rest.has(seen) and @is_open(seen) { its_score <= top_score }
     }
 
     invariant if leader is none {
       top_score == Int.min_value()
     } else {
-      any seen, its_score in scores { @has_room_at(seen) and its_score == top_score }
+      any seen, its_score in scores { @is_open(seen) and its_score == top_score }
     }
 
     destination = @by_name.get(name) else fail UnknownDestination { name }
+    if destination.is_paused { continue }
+    is_anyone_on_duty = true
     if not destination.has_room() { continue }
     top_score = max(top_score, score)
     bid = Bid { name, score, adjusted: i128(score) - @handicap_of(destination) }
@@ -277,7 +297,7 @@ pub fn Matcher.preview(self, scores: Scores) -> Outcome fails UnknownDestination
     leader = bid
   }
 
-  winner = leader else return :unplaced(if scores.is_empty() { :none_eligible } else { :all_full })
+  winner = leader else return :unplaced(if is_anyone_on_duty { :all_full } else { :none_eligible })
   given_up = i128(top_score) - winner.score
   :placed(Placement { destination: winner.name, score: winner.score, given_up })
 }
@@ -305,21 +325,21 @@ pub fn Matcher.assign(edit self, scores: Scores) -> Outcome fails UnknownDestina
   // The item is tallied once, for just the destinations that were eligible, whether or not they had
   // room. `out_of_reach` rests on this.
   claim if succeeds {
-    @items_seen() == (old self).items_seen() + (if scores.size > 0 { 1 } else { 0 })
+    @items_seen() == (old self).items_seen() + (if @has_eligible(scores) { 1 } else { 0 })
   }
 
   claim if succeeds {
     every group: List<Text> {
       @items_eligible_for(group)
         == (old self).items_eligible_for(group)
-          + (if is_eligible_for(scores, group) { 1 } else { 0 })
+          + (if @is_eligible_for(scores, group) { 1 } else { 0 })
     }
   }
 
   claim if succeeds {
     every group: List<Text> {
       @items_only_for(group)
-        == (old self).items_only_for(group) + (if is_only_for(scores, group) { 1 } else { 0 })
+        == (old self).items_only_for(group) + (if @is_only_for(scores, group) { 1 } else { 0 })
     }
   }
 
@@ -327,10 +347,13 @@ pub fn Matcher.assign(edit self, scores: Scores) -> Outcome fails UnknownDestina
   claim @names() == (old self).names()
 
   outcome = @preview(scores)
-  @arrivals.add(
-    scores.map((name, _) => u32(@by_name.position(name) else panic("preview checked the names")))
-  )
+  if outcome is :unplaced(:none_eligible) { return outcome }
+  @arrivals.add(scores.filter_map((name, _) => @position_on_duty(name)))
+  owed = per_share(Share.of(@duty_share) else panic("someone is on duty"))
+  @meters.counted_per_share = @meters.counted_per_share.plus(owed)
+  @meters.counted = @arrivals.total
   if outcome is :placed(placement) {
+    @meters.placed_per_share = @meters.placed_per_share.plus(owed)
     team = @team()
     open_share = Share.of(@open_share) else panic("the winner is open")
     @meters.fall = @meters.fall.plus(team.fall(open_share))
@@ -344,10 +367,15 @@ pub fn Matcher.assign(edit self, scores: Scores) -> Outcome fails UnknownDestina
   outcome
 }
 
+fn Matcher.position_on_duty(self, name: Str) -> u32? {
+  position = @by_name.position(name) else panic("preview checked the names")
+  if @by_name.value_at(position).is_paused { none } else { u32(position) }
+}
+
 // The targets that eligibility has ruled out, for the items that this matcher has seen. A target is
-// a share of those items, but no more than the room that the destination started with, and what
-// doesn't fit is shared among the others. It's empty if those items could have been assigned so
-// that each destination got its target, rounded up or down. Scores play no part.
+// a share of the items that arrived while the destination was on duty, but no more than it has room
+// for, and what doesn't fit is shared among the others. It's empty if those items could have been
+// assigned so that each destination got its target, rounded up or down. Scores play no part.
 //
 // Each group is followed by those of its members that are out of reach even alone.
 //
@@ -367,7 +395,16 @@ pub fn Matcher.out_of_reach(self) -> List<OutOfReach> {
   @arrivals.out_of_reach(@quotas())
 }
 
-fn Matcher.quotas(self) -> List<Quota> { @by_name.map((_, each) => each.quota(@arrivals.total)) }
+fn Matcher.quotas(self) -> List<Quota> {
+  // If every item was divided by the present shares, they're the weights, and nothing is rounded.
+  is_by_share = @by_name.all((_, each) => each.part_offset == Fine {})
+  @by_name.map(
+    (_, each) => each.quota(
+      if is_by_share { each.duty_share() } else { each.weight(@meters) },
+      @meters,
+    )
+  )
+}
 
 type Bid { name: Str, score: Int, adjusted: i128 }
 
@@ -417,6 +454,17 @@ pub spec fn Matcher.has_room_at(self, name: Str) -> Bool {
   if destination.cap is some(cap) { destination.placed < cap } else { true }
 }
 
+pub spec fn Matcher.is_on_duty(self, name: Str) -> Bool {
+  @by_name.get(name) is some(each) and not each.is_paused
+}
+
+pub spec fn Matcher.is_open(self, name: Str) -> Bool { @is_on_duty(name) and @has_room_at(name) }
+
+// Whether any of the item's destinations is on duty.
+pub spec fn Matcher.has_eligible(self, scores: Scores) -> Bool {
+  any name, _ in scores { @is_on_duty(name) }
+}
+
 pub spec fn Matcher.adjusted(self, name: Str, score: Int) -> Int {
   score - @fine_handicap(name).floor_div(1 << 126)
 }
@@ -424,7 +472,7 @@ pub spec fn Matcher.adjusted(self, name: Str, score: Int) -> Int {
 // The handicap with its fraction, in units of 2^-126.
 pub spec fn Matcher.fine_handicap(self, name: Str) -> Int {
   each = @by_name.get(name) else return 0
-  each.handicap_offset.units() - if @has_room_at(name) { @meters.fall.units() } else { 0 }
+  each.handicap_offset.units() - if @is_open(name) { @meters.fall.units() } else { 0 }
 }
 
 // Whether the rule puts `name` at least as high as `other`.
@@ -438,14 +486,14 @@ pub spec fn Matcher.prefers(self, name: Str, score: Int, other: Str, other_score
 pub spec fn Matcher.is_right(self, scores: Scores, outcome: Outcome) -> Bool {
   match outcome {
     :placed(placement) => scores.get(placement.destination) == placement.score
-      and @has_room_at(placement.destination)
+      and @is_open(placement.destination)
       and every name, score in scores {
-        if @has_room_at(name) {
+        if @is_open(name) {
           @prefers(placement.destination, placement.score, name, score)
         }
       }
-    :unplaced(:none_eligible) => scores.size == 0
-    :unplaced(:all_full) => scores.size > 0 and every name, _ in scores { not @has_room_at(name) }
+    :unplaced(:none_eligible) => not @has_eligible(scores)
+    :unplaced(:all_full) => @has_eligible(scores) and every name, _ in scores { not @is_open(name) }
   }
 }
 
@@ -516,10 +564,9 @@ pub spec fn Matcher.is_near_target(self, name: Str, spread: Int) -> Bool {
 
 // Whether `top` is the highest score of an eligible destination with room.
 pub spec fn Matcher.is_top_score(self, scores: Scores, top: Int) -> Bool {
-  (any name, score in scores { @has_room_at(name) and score == top })
-    and every name, score in scores {
-      if @has_room_at(name) { score <= top }
-    }
+  (any name, score in scores { @is_open(name) and score == top }) and every name, score in scores {
+    if @is_open(name) { score <= top }
+  }
 }
 
 pub spec fn Matcher.has_one_more(self, before: Matcher, winner: Str) -> Bool {
@@ -531,6 +578,7 @@ pub spec fn Matcher.has_one_more(self, before: Matcher, winner: Str) -> Bool {
         and now.name == was.name
         and now.share == was.share
         and now.cap == was.cap
+        and now.is_paused == was.is_paused
         and now.starting_count == was.starting_count
         and now.placed == was.placed + (if name == winner { 1 } else { 0 })
     }
@@ -544,8 +592,8 @@ pub spec fn Matcher.items_eligible_for(self, group: [Text]) -> Int {
   @arrivals.eligible_for(@names(), group)
 }
 
-pub spec fn is_eligible_for(scores: Scores, group: [Text]) -> Bool {
-  any name, _ in scores { group.has(name) }
+pub spec fn Matcher.is_eligible_for(self, scores: Scores, group: [Text]) -> Bool {
+  any name, _ in scores { @is_on_duty(name) and group.has(name) }
 }
 
 // How many of them were eligible for nobody outside the group.
@@ -553,6 +601,8 @@ pub spec fn Matcher.items_only_for(self, group: [Text]) -> Int {
   @arrivals.only_for(@names(), group)
 }
 
-pub spec fn is_only_for(scores: Scores, group: [Text]) -> Bool {
-  scores.size > 0 and every name, _ in scores { group.has(name) }
+pub spec fn Matcher.is_only_for(self, scores: Scores, group: [Text]) -> Bool {
+  @has_eligible(scores) and every name, _ in scores {
+    if @is_on_duty(name) { group.has(name) }
+  }
 }

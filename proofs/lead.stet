@@ -9,7 +9,7 @@ internal proof fn higher_is_within_lead(
   rival: Str,
   rival_score: Int,
 ) {
-  require matcher.has_room_at(name), matcher.has_room_at(rival)
+  require matcher.is_open(name), matcher.is_open(rival)
   require matcher.adjusted(name, score) >= matcher.adjusted(rival, rival_score)
   claim matcher.is_within_lead(name, rival, score - rival_score)
 
@@ -34,12 +34,12 @@ internal proof fn one_more_stays_close(
   require before.knows(favorite), before.knows(rival), is_rivaled(scores, favorite, rival, lead)
   require before.is_right(scores, :placed(winner)), after.has_one_more(before, winner.destination)
   claim after.most_ahead(favorite, rival, lead) == before.most_ahead(favorite, rival, lead)
-  claim if after.has_room_at(rival) {
+  claim if after.is_open(rival) {
     after.ahead(favorite, rival)
       <= max(before.ahead(favorite, rival), before.most_ahead(favorite, rival, lead))
   }
 
-  if winner.destination == favorite and after.has_room_at(rival) {
+  if winner.destination == favorite and after.is_open(rival) {
     a = before.by_name[favorite]
     b = before.by_name[rival]
     higher_is_within_lead(before, favorite, winner.score, rival, scores[rival])

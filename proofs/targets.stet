@@ -25,7 +25,7 @@ internal proof fn stays_balanced(
   require if outcome is :placed(winner) { after.has_one_more(before, winner.destination) }
   claim outcome is :placed(_), after.has_no_caps(), after.is_balanced(spread)
 
-  prove scores.has(before.names()[0]), before.has_room_at(before.names()[0])
+  prove scores.has(before.names()[0]), before.is_open(before.names()[0])
 
   if outcome is :placed(winner) {
     prove every name, _ in after.by_name { before.knows(name) }

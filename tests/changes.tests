@@ -1,0 +1,122 @@
+// The cases from the ticket on changing the team. The step is 6 and the shares are 1, unless others
+// are given.
+import quotamatch { ChangeError, Destination, Matcher, Scores }
+
+fn team(names: Str) -> Matcher {
+  Matcher.new(names.words().map(name => Destination { name }), step: 6)
+}
+
+// An item that scores 0 for each of these names.
+fn item_for(names: Str) -> Scores { Map.of(names.words().list(), name => ("{name}", 0)) }
+
+fn item_scoring(a: Int, b: Int, c: Int) -> Scores {
+  Scores.of_pairs([("a", a), ("b", b), ("c", c)])
+}
+
+// Sends the same item several times, and says where each went.
+fn send(edit matcher: Matcher, count: Size, scores: Scores) -> Text {
+  List
+    .filled_by(count, _ => match matcher.assign(scores) {
+      :placed(placement) => placement.destination
+      :unplaced(reason) => Text(reason.name)
+    })
+    .join(" ")
+}
+
+fn counts(matcher: Matcher) -> List<Int> { matcher.standings().map(each => Int(each.placed)) }
+fn handicaps(matcher: Matcher) -> List<i128> { matcher.standings().map(each => each.handicap) }
+fn targets(matcher: Matcher) -> List<F64> { matcher.standings().map(each => each.target) }
+fn report(matcher: Matcher) -> List<Text> { matcher.out_of_reach().map(line => "{line}") }
+
+fn with_c_on_holiday() -> Matcher {
+  var matcher = team("a b c")
+  expect send(edit matcher, 3, item_scoring(10, 0, 0)) == "a a b"
+  expect handicaps(matcher) == [6, 0, -6]
+  matcher.pause("c")
+  _ = send(edit matcher, 100, item_scoring(0, 0, 50))
+  matcher
+}
+
+test "a paused destination gets nothing, and is owed nothing when it returns" {
+  var matcher = with_c_on_holiday()
+  expect counts(matcher) == [52, 51, 0] and handicaps(matcher) == [6, 0, -6]
+  expect targets(matcher) == [51.0, 51.0, 1.0] and matcher.given_up == 10
+  expect send(edit matcher, 1, item_for("c")) == "none_eligible"
+
+  if each(false, true) {
+    saved = matcher.standings()
+    matcher = Matcher.new(matcher.destinations(), step: 6)
+    expect matcher.standings() == saved
+  }
+
+  expect matcher.standings().map(each => each.is_paused) == [false, false, true]
+  matcher.resume("c")
+  expect send(edit matcher, 6, item_for("a b c")) == "c b c a b c"
+}
+
+test "the report divides each item among those who were on duty for it" {
+  var matcher = team("a b c")
+  _ = send(edit matcher, 30, item_for("a b c"))
+  matcher.pause("c")
+  _ = send(edit matcher, 100, item_for("a b c"))
+  expect report(matcher).is_empty()
+
+  matcher.resume("c")
+  _ = send(edit matcher, 90, item_for("a b"))
+  expect report(matcher) == [
+    "c should get 40 items, but can get at most 30",
+    "a + b should get 180 items, but 190 can go nowhere else",
+  ]
+}
+
+test "a pause after every item loses no fractions" {
+  var matcher =
+    Matcher.new([Destination { name: "a", share: 3 }, Destination { name: "b" }], step: 1)
+  var steady = copy matcher
+  for _ in 0..400 {
+    expect send(edit matcher, 1, item_for("a b")) == send(edit steady, 1, item_for("a b"))
+    matcher.pause("a")
+    matcher.resume("a")
+  }
+
+  expect (counts(matcher)[0] - 300).abs() <= 1 and matcher == steady
+}
+
+test "everyone can be paused at once" {
+  var matcher = team("a b")
+  _ = send(edit matcher, 1, item_for("a b"))
+  for name in ["a", "b"] { matcher.pause(name) }
+  before = matcher
+  expect send(edit matcher, 1, item_for("a b")) == "none_eligible" and matcher == before
+  expect handicaps(matcher) == [3, -3] and report(matcher).is_empty()
+  expect Matcher.new(matcher.destinations(), step: 6).standings() == matcher.standings()
+}
+
+test "an item is unplaced as all full if those who are on duty are" {
+  var matcher = Matcher.new(
+    [Destination { name: "a", cap: 0 }, Destination { name: "b", is_paused: true }],
+    step: 6,
+  )
+
+  expect send(edit matcher, 1, item_for("a b")) == "all_full"
+}
+
+test "a change to an unknown name is refused, and changes nothing" {
+  var matcher = with_c_on_holiday()
+  before = matcher
+  expect matcher.pause("z") fails :unknown_name("z")
+  expect matcher.resume("z") fails :unknown_name("z")
+  expect matcher == before
+}
+
+test "setting what's already so changes nothing" {
+  var matcher = with_c_on_holiday()
+  before = matcher
+  matcher.pause("c")
+  matcher.resume("a")
+  expect matcher == before
+}
+
+test "a refused change says what's wrong" {
+  expect "{ChangeError.unknown_name("z")}" == "no destination is named z"
+}
