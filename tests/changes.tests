@@ -1,6 +1,6 @@
 // The cases from the ticket on changing the team. The step is 6 and the shares are 1, unless others
 // are given.
-import quotamatch { ChangeError, Destination, Matcher, Scores }
+import quotamatch { ChangeError, Destination, Matcher, Scores, max_total_share }
 
 fn team(names: Str) -> Matcher {
   Matcher.new(names.words().map(name => Destination { name }), step: 6)
@@ -52,6 +52,51 @@ test "a paused destination gets nothing, and is owed nothing when it returns" {
   expect matcher.standings().map(each => each.is_paused) == [false, false, true]
   matcher.resume("c")
   expect send(edit matcher, 6, item_for("a b c")) == "c b c a b c"
+}
+
+test "a new share counts from when it's set" {
+  var matcher = team("a b")
+  _ = send(edit matcher, 1_000, item_for("a b"))
+  matcher.set_share("a", 3)
+  expect counts(matcher) == [500, 500] and handicaps(matcher) == [0, 0]
+  expect send(edit matcher, 8, item_for("a b")) == "a b a a a b a a"
+  expect targets(matcher) == [506.0, 502.0]
+}
+
+test "removing a cap that has long been full doesn't flood its destination" {
+  var matcher = Matcher.new(
+    [Destination { name: "a", cap: 2 }, Destination { name: "b" }, Destination { name: "c" }],
+    step: 6,
+  )
+
+  _ = send(edit matcher, 66, item_for("a b c"))
+  expect counts(matcher) == [2, 32, 32] and handicaps(matcher) == [4, -2, -2]
+
+  before = matcher
+  expect matcher.set_cap("a", 1) fails :cap_below_count("a")
+  expect matcher == before
+
+  matcher.set_cap("a", none)
+  expect send(edit matcher, 6, item_for("a b c")) == "b c a b c a"
+}
+
+test "a cap can be set to the count, and the report then holds its destination to that" {
+  var matcher = team("a b")
+  _ = send(edit matcher, 2, item_for("a b"))
+  _ = send(edit matcher, 8, item_for("b"))
+  expect report(matcher)[0] == "a should get 5 items, but can get at most 2"
+  matcher.set_cap("a", 1)
+  expect report(matcher).is_empty() and send(edit matcher, 1, item_for("a")) == "all_full"
+}
+
+test "a share can be raised until the total, with those who are paused, is at the limit" {
+  var matcher = team("a b")
+  matcher.pause("b")
+  matcher.set_share("a", max_total_share - 1)
+  before = matcher
+  expect matcher.set_share("a", max_total_share) fails :shares_too_large
+  expect matcher.set_share("b", 2) fails :shares_too_large
+  expect matcher == before
 }
 
 test "the report divides each item among those who were on duty for it" {
@@ -106,6 +151,8 @@ test "a change to an unknown name is refused, and changes nothing" {
   before = matcher
   expect matcher.pause("z") fails :unknown_name("z")
   expect matcher.resume("z") fails :unknown_name("z")
+  expect matcher.set_share("z", 2) fails :unknown_name("z")
+  expect matcher.set_cap("z", none) fails :unknown_name("z")
   expect matcher == before
 }
 
@@ -114,9 +161,13 @@ test "setting what's already so changes nothing" {
   before = matcher
   matcher.pause("c")
   matcher.resume("a")
+  matcher.set_share("b", 1)
+  matcher.set_cap("b", none)
   expect matcher == before
 }
 
 test "a refused change says what's wrong" {
   expect "{ChangeError.unknown_name("z")}" == "no destination is named z"
+  expect "{ChangeError.cap_below_count("a")}" == "a already has more items than that cap"
+  expect "{ChangeError.shares_too_large}" == "the shares would add up to more than 4294967295"
 }
