@@ -1,12 +1,17 @@
 // Changes to the team, each of which counts from when it's made.
 part of quotamatch
 
-pub type ChangeError = unknown_name(Text) | cap_below_count(Text) | shares_too_large
+pub type ChangeError =
+  | unknown_name(Text)
+  | name_taken(Text)
+  | cap_below_count(Text)
+  | shares_too_large
 
 ChangeError is Shown {
   fn text(self) -> Text {
     match self {
       :unknown_name(name) => "no destination is named {name}"
+      :name_taken(name) => "a destination is already named {name}"
       :cap_below_count(name) => "{name} already has more items than that cap"
       :shares_too_large => "the shares would add up to more than {max_total_share}"
     }
@@ -32,6 +37,38 @@ pub fn Matcher.set_share(edit self, name: Str, share: Share) fails ChangeError {
 // A cap of none removes it. A cap counts all that the destination has been given.
 pub fn Matcher.set_cap(edit self, name: Str, cap: Size?) fails ChangeError {
   @amend(Member { ..@member(name), cap })
+}
+
+// Adds a destination at the end, on duty, with a count of 0. It starts with the middle handicap,
+// which is only a guess if the team has regions that share no items. Then use `level` too.
+pub fn Matcher.join(edit self, name: Str, share: Share = 1, cap: Size? = none) fails ChangeError {
+  if @by_name.has(name) { fail :name_taken(name) }
+  total_share = Share.of(@total_share + share) else fail :shares_too_large
+  start = Carried { handicap: @middle_handicap(), target: Fine {} }
+  newcomer = Member.new(Destination { name, share, cap }, start, @meters)
+  @total_share = total_share
+  @duty_share += newcomer.duty_share()
+  @open_share += newcomer.open_share()
+  @by_name[name] = newcomer
+}
+
+// Gives a destination its colleague's handicap, which writes off an old shortfall.
+pub fn Matcher.level(edit self, name: Str, colleague: Str) fails ChangeError {
+  var levelled = @member(name)
+  levelled.set_handicap(@member(colleague).handicap(@meters), @meters)
+  @by_name[name] = levelled
+}
+
+// The middle handicap of those that are open, or of all if none is. Of two, it's the higher.
+fn Matcher.middle_handicap(self) -> Fine {
+  var handicaps = @by_name.filter_map((_, each) => if each.is_open() or @open_share == 0 {
+    each.handicap(@meters)
+  } else {
+    none
+  })
+
+  handicaps.sort()
+  handicaps.get(handicaps.size / 2) else panic("a team is never empty")
 }
 
 fn Matcher.member(self, name: Str) -> Member fails ChangeError {

@@ -27,24 +27,25 @@ pub data Member {
   is_paused: Bool,
   // The count that it came with, which uses up room but isn't in the report.
   starting_count: Size,
-  handicap_offset: Fine,
-  target_offset: Fine,
+  handicap_offset: Fine = Fine {},
+  target_offset: Fine = Fine {},
   part_offset: Fine = Fine {},
   on_duty_offset: CountOffset = 0,
 }
 
-// The meters have to be at zero.
-pub fn Member.new(destination: Destination, start: Carried) -> Member {
-  Member {
+// It has no part in the items that the meters have already counted.
+pub fn Member.new(destination: Destination, start: Carried, meters: Meters) -> Member {
+  var member = Member {
     name: destination.name,
     share: destination.share,
     cap: destination.cap,
     placed: destination.placed,
     is_paused: destination.is_paused,
     starting_count: destination.placed,
-    handicap_offset: start.handicap,
-    target_offset: start.target,
   }
+
+  member.set_offsets(start, part: Fine {}, items_on_duty: 0, meters)
+  member
 }
 
 pub fn Member.destination(self, carried: Carried?) -> Destination {
@@ -101,12 +102,22 @@ pub fn Member.carried(self, meters: Meters) -> Carried {
   Carried { handicap: @handicap(meters), target: @target(meters) }
 }
 
-// Sets the offsets so that, on its new terms, it has just what it had on the old ones.
+// On its new terms, it has just what it had on the old ones.
 pub fn Member.carry_on_from(edit self, was: Member, meters: Meters) {
-  @set_handicap(was.handicap(meters), meters)
-  @target_offset = was.target(meters).minus(meters.placed_per_share.times(@duty_share()))
-  @part_offset = was.part(meters).minus(meters.counted_per_share.times(@duty_share()))
-  @on_duty_offset = was.items_on_duty(meters) - if @is_paused { 0 } else { meters.counted }
+  @set_offsets(was.carried(meters), was.part(meters), was.items_on_duty(meters), meters)
+}
+
+fn Member.set_offsets(
+  edit self,
+  carried: Carried,
+  part: Fine,
+  items_on_duty: Size,
+  meters: Meters,
+) {
+  @set_handicap(carried.handicap, meters)
+  @target_offset = carried.target.minus(meters.placed_per_share.times(@duty_share()))
+  @part_offset = part.minus(meters.counted_per_share.times(@duty_share()))
+  @on_duty_offset = items_on_duty - if @is_paused { 0 } else { meters.counted }
 }
 
 // Its part in units of 2^-70, so that all the parts together fit in 128 bits.

@@ -162,7 +162,7 @@ pub fn Matcher.new(destinations: [Destination], step: Step) -> Matcher fails Set
   var by_name = Map<Text, Member>(), duty_share: Size = 0, open_share: Size = 0
   for destination in destinations {
     start = destination.carried else team.by_count(destination.share, destination.placed)
-    joined = Member.new(destination, start)
+    joined = Member.new(destination, start, Meters {})
     duty_share += joined.duty_share()
     open_share += joined.open_share()
     by_name[destination.name] = joined

@@ -1,6 +1,6 @@
 // The cases from the ticket on changing the team. The step is 6 and the shares are 1, unless others
 // are given.
-import quotamatch { ChangeError, Destination, Matcher, Scores, max_total_share }
+import quotamatch { ChangeError, Destination, Matcher, Scores, Standing, max_total_share }
 
 fn team(names: Str) -> Matcher {
   Matcher.new(names.words().map(name => Destination { name }), step: 6)
@@ -63,6 +63,52 @@ test "a new share counts from when it's set" {
   expect targets(matcher) == [506.0, 502.0]
 }
 
+fn with_c_left_out() -> Matcher {
+  var matcher = team("a b c")
+  _ = send(edit matcher, 60, item_for("a b"))
+  expect handicaps(matcher) == [60, 60, -120]
+  matcher
+}
+
+test "a newcomer starts with the middle handicap, and is owed nothing" {
+  var matcher = with_c_left_out()
+  matcher.join("d")
+  expect matcher.standings()[3]
+    == Standing { name: "d", placed: 0, target: 0.0, handicap: 60, has_room: true }
+  expect send(edit matcher, 6, item_for("a b d")) == "a b d a b d"
+  expect handicaps(matcher) == [63, 63, -129, 63]
+}
+
+test "a newcomer takes the higher middle of those that are open, or of all if none is" {
+  var matcher = with_c_on_holiday()
+  is_anyone_open = each(true, false)
+  if not is_anyone_open {
+    matcher.pause("a")
+    matcher.set_cap("b", 51)
+  }
+
+  matcher.join("d")
+  expect matcher.handicap("d") == if is_anyone_open { 6 } else { 0 }
+}
+
+test "a newcomer is refused for a name that's taken, or too large a share" {
+  var matcher = with_c_on_holiday()
+  before = matcher
+  expect matcher.join("c") fails :name_taken("c")
+  expect matcher.join("d", share: max_total_share - 2) fails :shares_too_large
+  expect matcher == before
+  expect matcher.join("d", share: max_total_share - 3) succeeds
+}
+
+test "levelling writes off a shortfall, and changes nothing else" {
+  var matcher = with_c_left_out()
+  before = report(matcher)
+  matcher.level("c", colleague: "a")
+  expect handicaps(matcher) == [60, 60, 60] and counts(matcher) == [30, 30, 0]
+  expect targets(matcher) == [20.0, 20.0, 20.0] and report(matcher) == before
+  expect send(edit matcher, 6, item_for("a b c")) == "a b c a b c"
+}
+
 test "removing a cap that has long been full doesn't flood its destination" {
   var matcher = Matcher.new(
     [Destination { name: "a", cap: 2 }, Destination { name: "b" }, Destination { name: "c" }],
@@ -114,6 +160,17 @@ test "the report divides each item among those who were on duty for it" {
   ]
 }
 
+test "the report gives a newcomer no more room than the items since it joined" {
+  var matcher = Matcher.new([Destination { name: "a", cap: 10 }], step: 6)
+  _ = send(edit matcher, 100, item_for("a"))
+  matcher.join("b")
+  _ = send(edit matcher, 20, item_for("a b"))
+  expect counts(matcher) == [10, 20] and report(matcher).is_empty()
+
+  _ = send(edit matcher, 10, item_for("a"))
+  expect report(matcher) == ["b should get 30 items, but can get at most 20"]
+}
+
 test "a pause after every item loses no fractions" {
   var matcher =
     Matcher.new([Destination { name: "a", share: 3 }, Destination { name: "b" }], step: 1)
@@ -153,6 +210,8 @@ test "a change to an unknown name is refused, and changes nothing" {
   expect matcher.resume("z") fails :unknown_name("z")
   expect matcher.set_share("z", 2) fails :unknown_name("z")
   expect matcher.set_cap("z", none) fails :unknown_name("z")
+  expect matcher.level("z", colleague: "a") fails :unknown_name("z")
+  expect matcher.level("a", colleague: "z") fails :unknown_name("z")
   expect matcher == before
 }
 
@@ -163,11 +222,13 @@ test "setting what's already so changes nothing" {
   matcher.resume("a")
   matcher.set_share("b", 1)
   matcher.set_cap("b", none)
+  matcher.level("a", colleague: "a")
   expect matcher == before
 }
 
 test "a refused change says what's wrong" {
   expect "{ChangeError.unknown_name("z")}" == "no destination is named z"
+  expect "{ChangeError.name_taken("a")}" == "a destination is already named a"
   expect "{ChangeError.cap_below_count("a")}" == "a already has more items than that cap"
   expect "{ChangeError.shares_too_large}" == "the shares would add up to more than 4294967295"
 }
