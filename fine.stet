@@ -17,7 +17,7 @@ pub data Fine { whole: Whole = 0, fraction: Fraction = 0 }
 
 Fine is Ordered
 
-pub fn Fine.ratio(numerator: u64, denominator: u64, rounding: Round) -> Fine {
+pub inline fn Fine.ratio(numerator: u64, denominator: u64, rounding: Round) -> Fine {
   proved require denominator > 0, rounding == :floor or rounding == :ceiling
   claim if rounding == :floor { result.units() == units_below(numerator, denominator) }
   claim if rounding == :ceiling { result.units() == units_above(numerator, denominator) }
@@ -32,38 +32,40 @@ pub fn Fine.ratio(numerator: u64, denominator: u64, rounding: Round) -> Fine {
   carry(whole, fraction)
 }
 
-pub fn Fine.plus(self, other: Fine) -> Fine {
+pub inline fn Fine.plus(self, other: Fine) -> Fine {
   claim result.units() == @units() + other.units()
 
   carry(@whole + other.whole, @fraction + other.fraction)
 }
 
-pub fn Fine.minus(self, other: Fine) -> Fine {
+pub inline fn Fine.minus(self, other: Fine) -> Fine {
   claim result.units() == @units() - other.units()
 
-  carry(@whole - other.whole, @fraction - other.fraction)
+  carry(@whole - other.whole - 1, @fraction - other.fraction + one)
 }
 
 pub fn Fine.times(self, count: Size) -> Fine {
   claim result.units() == @units() * count
 
-  upper = (@fraction / half_width) * count
-  lower = (@fraction % half_width) * count
-  whole = @whole.checked_mul(count) else panic("no run of items makes a number this large")
-  carry(whole, 0).plus(carry(upper / half_width, (upper % half_width) * half_width + lower))
+  upper = (@fraction >> 63) * count
+  lower = (@fraction & (half_width - 1)) * count
+  whole = Whole.of(@whole.checked_mul(count) else one)
+    else panic("no run of items makes a number this large")
+  Fine { whole }.plus(carry(upper >> 63, (upper & (half_width - 1)) * half_width + lower))
 }
 
 pub fn Fine.to_float(self) -> F64 { F64(@whole) + F64(@fraction) / F64(one) }
 
-// Moves what's over or under in `fraction` to the whole part.
-fn carry(whole: i128, fraction: i128) -> Fine {
+// Moves one from `fraction` to the whole part, if it has that much.
+inline fn carry(whole: i128, fraction: i128) -> Fine {
+  proved require 0 <= fraction, fraction - one < one, whole < i128.max_value()
   claim result.units() == whole * one + fraction
 
-  if whole.checked_add(fraction.floor_div(one)) is some(sum) and Whole.of(sum) is some(fitted) {
-    return Fine { whole: fitted, fraction: fraction.floor_mod(one) }
+  Fine {
+    whole: Whole.of(whole + (fraction >> 126))
+      else panic("no run of items makes a number this large"),
+    fraction: fraction & (one - 1),
   }
-
-  panic("no run of items makes a number this large")
 }
 
 // The claims above are written in terms of these definitions, which are never compiled.

@@ -348,7 +348,7 @@ pub fn Matcher.assign(edit self, scores: Scores) -> Outcome fails UnknownDestina
 
   outcome = @preview(scores)
   if outcome is :unplaced(:none_eligible) { return outcome }
-  @arrivals.add(scores.filter_map((name, _) => @position_on_duty(name)))
+  @arrivals.add(@positions_on_duty(scores))
   owed = per_share(Share.of(@duty_share) else panic("someone is on duty"))
   @meters.counted_per_share = @meters.counted_per_share.plus(owed)
   @meters.counted = @arrivals.total
@@ -367,9 +367,15 @@ pub fn Matcher.assign(edit self, scores: Scores) -> Outcome fails UnknownDestina
   outcome
 }
 
-fn Matcher.position_on_duty(self, name: Str) -> u32? {
-  position = @by_name.position(name) else panic("preview checked the names")
-  if @by_name.value_at(position).is_paused { none } else { u32(position) }
+fn Matcher.positions_on_duty(self, scores: Scores) -> List<u32> {
+  var positions = List<u32>()
+  positions.reserve(scores.size)
+  for name, _ in scores {
+    position = @by_name.position(name) else panic("preview checked the names")
+    if not @by_name.value_at(position).is_paused { positions.push(u32(position)) }
+  }
+
+  positions
 }
 
 // The targets that eligibility has ruled out, for the items that this matcher has seen. A target is
