@@ -3,6 +3,8 @@
 // Exact fractions would grow longer with each change to the team. These stay one size, and adding
 // them loses nothing. Only `ratio` rounds, and 2^56 items' worth of that is under 2^-69.
 
+import big { Integer }
+
 // One, in the units of a fraction.
 pub const one: i128 = 1 << 126
 
@@ -54,7 +56,11 @@ pub fn Fine.times(self, count: Size) -> Fine {
   Fine { whole }.plus(carry(upper >> 63, (upper & (half_width - 1)) * half_width + lower))
 }
 
-pub fn Fine.to_float(self) -> F64 { F64(@whole) + F64(@fraction) / F64(one) }
+// The nearest float. Adding the two parts as floats would round twice, and could miss it.
+pub fn Fine.to_float(self) -> F64 {
+  units = Integer.from_i128(@whole).shl(126).add(Integer.from_i128(@fraction))
+  units.divide_to_float(Integer.from_i128(one)) else panic("an i128 is far below the largest float")
+}
 
 // Moves one from `fraction` to the whole part, if it has that much.
 inline fn carry(whole: i128, fraction: i128) -> Fine {

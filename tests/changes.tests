@@ -184,6 +184,15 @@ test "a pause after every item loses no fractions" {
   expect (counts(matcher)[0] - 300).abs() <= 1 and matcher == steady
 }
 
+test "a paused destination's target doesn't move even in its last bit" {
+  var matcher = team("a b c")
+  _ = send(edit matcher, 5, item_for("a b c"))
+  expect targets(matcher)[1] == 5.0 / 3.0
+  matcher.pause("b")
+  _ = send(edit matcher, 4, item_for("a b c"))
+  expect targets(matcher)[1] == 5.0 / 3.0
+}
+
 test "everyone can be paused at once" {
   var matcher = team("a b")
   _ = send(edit matcher, 1, item_for("a b"))

@@ -198,7 +198,7 @@ fn Model.check_standings(self, matcher: Matcher) {
     expect standing.handicap == rep.handicap.floor()
     expect standing.handicap == matcher.handicap(rep.name)
     target = rep.target.top.divide_to_float(rep.target.bottom) else panic("it's small")
-    expect (standing.target - target).abs() < 1e-12
+    expect standing.target == target
   }
 }
 
