@@ -1,6 +1,6 @@
 // Divides items among the destinations by weight, giving none more than it has room for.
 
-part proofs/full
+part proofs/full, proofs/nudge
 
 pub type Weight = i128 where it >= 0
 
@@ -47,10 +47,23 @@ pub fn Division.target(self, quota: Quota, rounding: Round) -> Size {
   claim if rounding == :ceiling { result == @high(quota) }
 
   if @holds(quota) or @weights == 0 { return quota.room }
-  ticks = (@items * ticks_per_item).mul_div(quota.weight, @weights, rounding)
-    else panic("a part is at most all of the items")
-  nudge = if rounding == :floor { 1 } else { ticks_per_item - 2 }
-  Size.of((ticks + nudge) / ticks_per_item) else panic("a part is at most all of the items")
+  exact = (@items * ticks_per_item).mul_div(quota.weight, @weights, rounding)
+  if exact is some(ticks) and 0 <= ticks <= quota.room * ticks_per_item {
+    prove if rounding == :floor { @low(quota) == (ticks + 1) / ticks_per_item } by {
+      nudges_ticks(@items * quota.weight, @weights, ticks)
+    }
+
+    prove if rounding == :ceiling {
+      @high(quota) == (ticks + ticks_per_item - 2) / ticks_per_item
+    } by {
+      nudges_ticks(-@items * quota.weight, @weights, -ticks)
+    }
+
+    nudge = if rounding == :floor { 1 } else { ticks_per_item - 2 }
+    return Size((ticks + nudge) / ticks_per_item)
+  }
+
+  panic("a part that isn't held is within its room")
 }
 
 // Whether the destination's part would be more than its room.
@@ -94,11 +107,16 @@ pub spec fn Division.overfills(self, quota: Quota) -> Bool {
 // The destination's target, rounded down from 2^-33 above its part.
 pub spec fn Division.low(self, quota: Quota) -> Int {
   if @overfills(quota) or @weights == 0 { return quota.room }
-  (@items * quota.weight * (1 << 33) + @weights).floor_div(@weights * (1 << 33))
+  nudged_down(@items * quota.weight, @weights)
 }
 
 // The destination's target, rounded up from 2^-33 below its part.
 pub spec fn Division.high(self, quota: Quota) -> Int {
   if @overfills(quota) or @weights == 0 { return quota.room }
-  -(@weights - @items * quota.weight * (1 << 33)).floor_div(@weights * (1 << 33))
+  -nudged_down(-@items * quota.weight, @weights)
+}
+
+pub spec fn nudged_down(numerator: Int, denominator: Int) -> Int {
+  if denominator <= 0 { return 0 }
+  (numerator * (1 << 33) + denominator).floor_div(denominator * (1 << 33))
 }

@@ -67,10 +67,10 @@ inline fn carry(whole: i128, fraction: i128) -> Fine {
   proved require 0 <= fraction, fraction - one < one, whole < i128.max_value()
   claim result.units() == whole * one + fraction
 
+  extra: i128 = if fraction >= one { 1 } else { 0 }
   Fine {
-    whole: Whole.of(whole + (fraction >> 126))
-      else panic("no run of items makes a number this large"),
-    fraction: fraction & (one - 1),
+    whole: Whole.of(whole + extra) else panic("no run of items makes a number this large"),
+    fraction: fraction - extra * one,
   }
 }
 

@@ -35,6 +35,9 @@ pub data Member {
 
 // It has no part in the items that the meters have already counted.
 pub fn Member.new(destination: Destination, start: Carried, meters: Meters) -> Member {
+  claim result.is_from(destination) and result.starting_count == destination.placed
+  claim result.account(meters).is_from(start)
+
   var member = Member {
     name: destination.name,
     share: destination.share,
@@ -75,6 +78,8 @@ pub fn Member.open_share(self) -> Size {
 }
 
 pub fn Member.handicap(self, meters: Meters) -> Fine {
+  claim result.units() == @account(meters).handicap
+
   if @is_open() { @handicap_offset.minus(meters.fall) } else { @handicap_offset }
 }
 
@@ -84,11 +89,15 @@ pub fn Member.set_handicap(edit self, handicap: Fine, meters: Meters) {
 
 // What it's owed of the items that were placed.
 pub fn Member.target(self, meters: Meters) -> Fine {
+  claim result.units() == @account(meters).target
+
   @target_offset.plus(meters.placed_per_share.times(@duty_share()))
 }
 
 // What it's owed of the items that the report counts, before caps.
 fn Member.part(self, meters: Meters) -> Fine {
+  claim result.units() == @account(meters).part
+
   @part_offset.plus(meters.counted_per_share.times(@duty_share()))
 }
 
@@ -104,6 +113,9 @@ pub fn Member.carried(self, meters: Meters) -> Carried {
 
 // On its new terms, it has just what it had on the old ones.
 pub fn Member.carry_on_from(edit self, was: Member, meters: Meters) {
+  claim @account(meters) == was.account(meters) and @has_terms_of(old self)
+  claim @placed == old @placed and @starting_count == old @starting_count
+
   @set_offsets(was.carried(meters), was.part(meters), was.items_on_duty(meters), meters)
 }
 
@@ -122,12 +134,16 @@ fn Member.set_offsets(
 
 // Its part in units of 2^-70, so that all the parts together fit in 128 bits.
 pub fn Member.weight(self, meters: Meters) -> Weight {
+  claim result == @account(meters).part.floor_div(1 << 56)
+
   part = @part(meters)
   items = Size.of(part.whole) else panic("a part is some of the items")
   i128(items) * (1 << 70) + part.fraction / (1 << 56)
 }
 
 pub fn Member.quota(self, weight: Weight, meters: Meters) -> Quota {
+  claim result.name == @name and result.weight == weight and result.room == @room(meters)
+
   var room = @items_on_duty(meters)
   if @cap is some(cap) {
     room = min(room, Size.of(cap - @starting_count) else panic("a count never falls"))
@@ -139,13 +155,21 @@ pub fn Member.quota(self, weight: Weight, meters: Meters) -> Quota {
 
 // Gives it an item. If that fills its cap, its handicap stands still from then on.
 pub fn Member.win(edit self, rise: Fine, meters: Meters) {
+  claim self == Member { ..old self, placed: @placed, handicap_offset: @handicap_offset }
+    and @placed == old @placed + 1
+  claim @account(meters).handicap == (old self).account(meters).handicap + rise.units()
+
   handicap = @handicap(meters).plus(rise)
   @placed += 1
   @set_handicap(handicap, meters)
 }
 
 // What a share of 1 is owed of one item. It's rounded up, so that whole targets aren't shown short.
-pub fn per_share(duty_share: Share) -> Fine { Fine.ratio(1, u64(duty_share), :ceiling) }
+pub fn per_share(duty_share: Share) -> Fine {
+  claim result.units() == units_above(1, duty_share)
+
+  Fine.ratio(1, u64(duty_share), :ceiling)
+}
 
 // The step, and the totals over all of the destinations, open or not.
 pub data Team { step: Step, size: u32, total_share: Share, placed: Size } where size > 0
@@ -171,6 +195,10 @@ pub fn Team.fall(self, open_share: Share) -> Fine {
 
 // What a destination with this count would have, if the team had always been as it is, and open.
 pub fn Team.by_count(self, share: Share, placed: Size) -> Carried {
+  claim result.handicap.units()
+    == handicap_by_count(@step, @size, @total_share, @placed, share, placed)
+  claim result.target.units() == target_by_count(@total_share, @placed, share)
+
   Carried {
     handicap: @rise(share).times(placed).minus(@fall(@total_share).times(@placed)),
     target: @plain_target(share),
@@ -180,4 +208,66 @@ pub fn Team.by_count(self, share: Share, placed: Size) -> Carried {
 // Its plain share of all the items that have been placed.
 pub fn Team.plain_target(self, share: Share) -> Fine {
   per_share(@total_share).times(@placed).times(share)
+}
+
+// The claims are written in terms of these definitions, which are never compiled.
+
+// All that a destination has earned but its count. The first three are in units of 2^-126.
+pub spec data Account { handicap: Int, target: Int, part: Int, items_on_duty: Int }
+
+pub spec fn Member.account(self, meters: Meters) -> Account {
+  is_open = not @is_paused and (if @cap is some(cap) { @placed < cap } else { true })
+  share: Int = if @is_paused { 0 } else { @share }
+  Account {
+    handicap: @handicap_offset.units() - if is_open { meters.fall.units() } else { 0 },
+    target: @target_offset.units() + meters.placed_per_share.units() * share,
+    part: @part_offset.units() + meters.counted_per_share.units() * share,
+    items_on_duty: @on_duty_offset + if @is_paused { 0 } else { meters.counted },
+  }
+}
+
+// Whether it has this handicap and target, and no part yet in the report.
+pub spec fn Account.is_from(self, start: Carried) -> Bool {
+  @handicap == start.handicap.units()
+    and @target == start.target.units()
+    and @part == 0
+    and @items_on_duty == 0
+}
+
+pub spec fn Member.is_from(self, destination: Destination) -> Bool {
+  @name == destination.name
+    and @share == destination.share
+    and @cap == destination.cap
+    and @placed == destination.placed
+    and @is_paused == destination.is_paused
+}
+
+pub spec fn Member.has_terms_of(self, other: Member) -> Bool {
+  @name == other.name
+    and @share == other.share
+    and @cap == other.cap
+    and @is_paused == other.is_paused
+}
+
+// The most items that the report may say that it should get.
+pub spec fn Member.room(self, meters: Meters) -> Int {
+  items = @account(meters).items_on_duty
+  if @cap is some(cap) { min(items, cap - @starting_count) } else { items }
+}
+
+// A destination has `placed` of the `total` items, and the team has always been as it is, and open.
+pub spec fn handicap_by_count(
+  step: Int,
+  size: Int,
+  total_share: Int,
+  total: Int,
+  share: Int,
+  placed: Int,
+) -> Int {
+  units_above(step * total_share, size * share) * placed
+    - units_below(step * total_share, size * total_share) * total
+}
+
+pub spec fn target_by_count(total_share: Int, total: Int, share: Int) -> Int {
+  units_above(1, total_share) * total * share
 }

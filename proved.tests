@@ -46,6 +46,35 @@ test "with equal shares, a favorite ends at most lead / step + 1 items ahead" (
   expect standings[0].placed - standings[1].placed <= 10 / step + 1
 }
 
+test "that limit holds while another cap fills, and from when a rival is levelled" (
+  step: SmallStep,
+  cap: Repeats,
+  earlier: [([Points; 3], Repeats); 4],
+  runs: [([Points; 3], Repeats); 4],
+) {
+  var matcher = matcher_of([1, 5, 5], step)
+  for scores in stream_of(earlier) { _ = matcher.assign(scores) }
+  matcher.set_share("a", 5)
+  matcher.level("b", colleague: "a")
+  before = matcher.standings()
+  matcher.set_cap("c", before[2].placed + cap)
+  favorite_stays_close_after_changes(edit matcher, stream_of(runs), "a", "b", lead: 10)
+  gains = List.filled_by(2, at => matcher.standings()[at].placed - before[at].placed)
+  expect gains[0] - gains[1] <= 10 / step + 1
+}
+
+test "a destination comes back from a pause with the standing that it had" (
+  shares: [SmallShare; 3],
+  earlier: [([Points; 3], Repeats); 4],
+  runs: [([Points; 3], Repeats); 4],
+) {
+  team = List.filled_by(3, at => Destination { name: names[at], share: shares[at] })
+  var matcher = counts_give_the_handicaps(team, 3, stream_of(earlier))
+  before = matcher.standings()[1]
+  a_pause_is_not_owed_for(edit matcher, "b", stream_of(runs))
+  expect matcher.standings()[1] == before
+}
+
 test "destinations that are always eligible end near their targets" (
   shares: [SmallShare; 3],
   step: SmallStep,

@@ -7,11 +7,11 @@
 
 pub module
 
-part changes, proofs/lead, proofs/targets
+part changes, proofs/counts, proofs/saving, proofs/lead, proofs/targets
 
 import ./division { Quota, divide, is_too_many }
-import ./fine
-import ./member { Member, Meters, Team, per_share }
+import ./fine { units_above, units_below }
+import ./member { Account, Member, Meters, Team, handicap_by_count, per_share, target_by_count }
 import ./reach
 
 must only panic explicitly
@@ -144,9 +144,14 @@ pub fn Matcher.new(destinations: [Destination], step: Step) -> Matcher fails Set
   claim succeeds == is_valid_setup(destinations)
   claim if fails SetupError(error) { has_fault(destinations, error) }
 
-  // The caps, shares and counts are the ones that were given.
+  // The destinations are the ones that were given. Each has the handicap and target that it
+  // carried, or else those that its count gives.
   claim if succeeds {
-    result.destinations() == destinations and result.step == step and result.given_up == 0
+    result.is_saved_as(destinations) and result.step == step and result.given_up == 0
+  }
+
+  claim if succeeds and (every each in destinations { each.carried is none }) {
+    if result.destinations() returns saved { saved == destinations }
   }
 
   // Counts that are carried over use up room, but they aren't among the items in the report on
@@ -160,7 +165,19 @@ pub fn Matcher.new(destinations: [Destination], step: Step) -> Matcher fails Set
 
   team = team_of(destinations, step)
   var by_name = Map<Text, Member>(), duty_share: Size = 0, open_share: Size = 0
-  for destination in destinations {
+  for at, destination in destinations {
+    invariant by_name.size == at
+    invariant every done in 0..at {
+      by_name.keys()[done] == destinations[done].name
+        and starts_as(by_name.values()[done], destinations[done], team)
+    }
+
+    invariant by_name.values().sum(each => each.placed)
+      == destinations[..at].sum(each => each.placed)
+    invariant by_name.values().sum(each => each.share) == destinations[..at].sum(each => each.share)
+    invariant duty_share == by_name.values().sum(each => each.duty_share())
+    invariant open_share == by_name.values().sum(each => each.open_share())
+
     start = destination.carried else team.by_count(destination.share, destination.placed)
     joined = Member.new(destination, start, Meters {})
     duty_share += joined.duty_share()
@@ -168,7 +185,7 @@ pub fn Matcher.new(destinations: [Destination], step: Step) -> Matcher fails Set
     by_name[destination.name] = joined
   }
 
-  Matcher {
+  matcher = Matcher {
     by_name,
     step,
     total_share: team.total_share,
@@ -177,14 +194,34 @@ pub fn Matcher.new(destinations: [Destination], step: Step) -> Matcher fails Set
     placed: team.placed,
     arrivals: reach.Tally.new(),
   }
+
+  prove matcher.is_saved_as(destinations)
+  prove if (every each in destinations { each.carried is none }) { matcher.are_counts_enough() }
+  matcher
 }
 
 // Checks a setup, and adds it up.
 fn team_of(destinations: [Destination], step: Step) -> Team fails SetupError {
+  claim succeeds == is_valid_setup(destinations)
+  claim if fails SetupError(error) { has_fault(destinations, error) }
+  claim if succeeds {
+    result.step == step
+      and result.size == destinations.size
+      and result.size <= result.total_share
+      and result.total_share == destinations.sum(each => each.share)
+      and result.placed == destinations.sum(each => each.placed)
+  }
+
   if destinations.is_empty() { fail :no_destinations }
 
   var names = Set<Text>(), total_share = 0, placed: Size = 0
-  for destination in destinations {
+  for at, destination in destinations {
+    invariant every name in names {
+      any done in 0..at { destinations[done].name == name }
+    }
+
+    invariant every done in 0..at { names.has(destinations[done].name) }
+
     name = destination.name
     if names.has(name) { fail :duplicate_name(name) }
     if destination.cap is some(cap) and destination.placed > cap { fail :over_cap(name) }
@@ -205,6 +242,9 @@ fn Matcher.team(self) -> Team {
 // been learned, so a new matcher that's made from them makes the same choices. They have nothing
 // `carried` for as long as the counts are enough for that.
 pub fn Matcher.destinations(self) -> List<Destination> {
+  claim @is_saved_as(result)
+  claim every each in result { (each.carried is none) == @are_counts_enough() }
+
   team = @team()
   are_counts_enough =
     @by_name.all((_, each) => each.carried(@meters) == team.by_count(each.share, each.placed))
@@ -265,6 +305,8 @@ pub fn Matcher.preview(self, scores: Scores) -> Outcome fails UnknownDestination
   var leader: Bid? = none, top_score = Int.min_value(), is_anyone_on_duty = false
   for name, score in scores {
     invariant every seen, _ in scores { _rest.has(seen) or @by_name.has(seen) }
+    invariant is_anyone_on_duty
+      == any seen, _ in scores { not _rest.has(seen) and @is_on_duty(seen) }
     invariant if leader is some(bid) {
       scores.get(bid.name) == bid.score
         and @is_open(bid.name)
@@ -311,13 +353,18 @@ pub fn Matcher.assign(edit self, scores: Scores) -> Outcome fails UnknownDestina
     (old self).is_top_score(scores, placement.score + placement.given_up)
   }
 
-  // The winner gets one more item, and nothing else about any destination changes.
+  // The winner gets one more item, and no other count, share, cap or pause changes.
   claim if succeeds and result is :placed(placement) {
     @placed == old @placed + 1
       and @has_one_more(old self, placement.destination)
       and @given_up == old @given_up + placement.given_up
   } else {
-    identical(self, Matcher { ..old self, arrivals: @arrivals })
+    identical(self, Matcher { ..old self, arrivals: @arrivals, meters: @meters })
+  }
+
+  // Each handicap and target moves by just what the rules say.
+  claim if succeeds {
+    every name, _ in old @by_name { @account(name) == (old self).account_after(name, result) }
   }
 
   claim if fails { identical(self, old self) }
@@ -348,26 +395,98 @@ pub fn Matcher.assign(edit self, scores: Scores) -> Outcome fails UnknownDestina
 
   outcome = @preview(scores)
   if outcome is :unplaced(:none_eligible) { return outcome }
-  @arrivals.add(@positions_on_duty(scores))
   owed = per_share(Share.of(@duty_share) else panic("someone is on duty"))
-  @meters.counted_per_share = @meters.counted_per_share.plus(owed)
-  @meters.counted = @arrivals.total
-  if outcome is :placed(placement) {
-    @meters.placed_per_share = @meters.placed_per_share.plus(owed)
-    team = @team()
-    open_share = Share.of(@open_share) else panic("the winner is open")
-    @meters.fall = @meters.fall.plus(team.fall(open_share))
-    edit winner = @by_name[placement.destination]
-    winner.win(team.rise(winner.share), @meters)
-    if not winner.has_room() { @open_share -= winner.share }
-    @placed += 1
-    @given_up += placement.given_up
+  @count_for_report(scores, owed)
+  prove every name, each in old @by_name {
+    was = (old self).account(name)
+    @account(name) == Account {
+      ..was,
+      part: was.part + owed.units() * each.duty_share(),
+      items_on_duty: was.items_on_duty + if each.is_paused { 0 } else { 1 },
+    }
   }
 
+  prove every name, _ in old @by_name {
+    if outcome is :placed(placement) {
+      @handicap_change(name, placement.destination)
+        == (old self).handicap_change(name, placement.destination)
+    }
+  }
+
+  if outcome is :placed(placement) { @place(placement, owed) }
   outcome
 }
 
+// `owed` is what a share of 1 is owed of the item.
+fn Matcher.count_for_report(edit self, scores: Scores, owed: Fine) {
+  proved require @has_eligible(scores)
+  claim identical(self, Matcher { ..old self, arrivals: @arrivals, meters: @meters })
+  claim @meters.fall == old @meters.fall
+    and @meters.placed_per_share == old @meters.placed_per_share
+  claim @meters.counted_per_share.units() == (old @meters).counted_per_share.units() + owed.units()
+  claim @items_seen() == (old self).items_seen() + 1
+  claim every group: List<Text> {
+    @items_eligible_for(group)
+      == (old self).items_eligible_for(group)
+        + (if @is_eligible_for(scores, group) { 1 } else { 0 })
+  }
+
+  claim every group: List<Text> {
+    @items_only_for(group)
+      == (old self).items_only_for(group) + (if @is_only_for(scores, group) { 1 } else { 0 })
+  }
+
+  positions = @positions_on_duty(scores)
+  prove positions.size > 0
+  prove every group: List<Text> {
+    reach.touches(positions, @names(), group) == @is_eligible_for(scores, group)
+  }
+
+  prove every group: List<Text> {
+    reach.is_inside(positions, @names(), group) == @is_only_for(scores, group)
+  }
+
+  @arrivals.add(positions)
+  @meters.counted_per_share = @meters.counted_per_share.plus(owed)
+  @meters.counted = @arrivals.total
+}
+
+fn Matcher.place(edit self, placement: Placement, owed: Fine) {
+  proved require @is_open(placement.destination), 0 <= placement.given_up < 1 << 64
+  claim @has_one_more(old self, placement.destination) and @names() == (old self).names()
+  claim @placed == old @placed + 1 and @given_up == old @given_up + placement.given_up
+  claim identical(@arrivals, old @arrivals)
+  claim every name, each in old @by_name {
+    was = (old self).account(name)
+    @account(name) == Account {
+      ..was,
+      handicap: was.handicap + (old self).handicap_change(name, placement.destination),
+      target: was.target + owed.units() * each.duty_share(),
+    }
+  }
+
+  team = @team()
+  open_share = Share.of(@open_share) else panic("the winner is open")
+  @meters.fall = @meters.fall.plus(team.fall(open_share))
+  @meters.placed_per_share = @meters.placed_per_share.plus(owed)
+  edit winner = @by_name[placement.destination]
+  winner.win(team.rise(winner.share), @meters)
+  if not winner.has_room() { @open_share -= winner.share }
+  @placed += 1
+  @given_up += placement.given_up
+}
+
 fn Matcher.positions_on_duty(self, scores: Scores) -> List<u32> {
+  claim every position in result {
+    position < @by_name.size and scores.has(@names()[position]) and @is_on_duty(@names()[position])
+  }
+
+  claim every name, _ in scores {
+    if @is_on_duty(name) {
+      any position in result { position < @by_name.size and @names()[position] == name }
+    }
+  }
+
   var positions = List<u32>()
   positions.reserve(scores.size)
   for name, _ in scores {
@@ -401,7 +520,10 @@ pub fn Matcher.out_of_reach(self) -> List<OutOfReach> {
   @arrivals.out_of_reach(@quotas())
 }
 
-fn Matcher.quotas(self) -> List<Quota> {
+internal fn Matcher.quotas(self) -> List<Quota> {
+  claim result.size == @by_name.size
+  claim every at, quota in result { @is_quota_of(quota, @by_name.values()[at]) }
+
   // If every item was divided by the present shares, they're the weights, and nothing is rounded.
   is_by_share = @by_name.all((_, each) => each.part_offset == Fine {})
   @by_name.map(
@@ -472,13 +594,102 @@ pub spec fn Matcher.has_eligible(self, scores: Scores) -> Bool {
 }
 
 pub spec fn Matcher.adjusted(self, name: Str, score: Int) -> Int {
-  score - @fine_handicap(name).floor_div(1 << 126)
+  score - @account(name).handicap.floor_div(1 << 126)
 }
 
-// The handicap with its fraction, in units of 2^-126.
-pub spec fn Matcher.fine_handicap(self, name: Str) -> Int {
+internal spec fn Matcher.account(self, name: Str) -> Account {
+  each = @by_name.get(name)
+    else return Account { handicap: 0, target: 0, part: 0, items_on_duty: 0 }
+  each.account(@meters)
+}
+
+// Step × average share ÷ its share, in units of 2^-126.
+pub spec fn Matcher.rise(self, name: Str) -> Int {
+  opaque
   each = @by_name.get(name) else return 0
-  each.handicap_offset.units() - if @is_open(name) { @meters.fall.units() } else { 0 }
+  units_above(@step * @total_share, @by_name.size * each.share)
+}
+
+// Step × average share ÷ the total share of those that are open.
+pub spec fn Matcher.fall(self) -> Int {
+  units_below(@step * @total_share, @by_name.size * @open_share)
+}
+
+pub spec fn Matcher.handicap_change(self, name: Str, winner: Str) -> Int {
+  (if name == winner { @rise(name) } else { 0 }) - (if @is_open(name) { @fall() } else { 0 })
+}
+
+// What the destination's account will be, after an item with this outcome.
+internal spec fn Matcher.account_after(self, name: Str, outcome: Outcome) -> Account {
+  opaque
+  was = @account(name)
+  each = @by_name.get(name) else return was
+  if each.is_paused or outcome is :unplaced(:none_eligible) { return was }
+  owed = units_above(1, @duty_share) * each.share
+  counted = Account { ..was, part: was.part + owed, items_on_duty: was.items_on_duty + 1 }
+  :placed(winner) = outcome else return counted
+  Account {
+    ..counted,
+    handicap: was.handicap + @handicap_change(name, winner.destination),
+    target: was.target + owed,
+  }
+}
+
+// Whether the destination's handicap and target are those that its count gives.
+internal spec fn Matcher.is_by_count(self, each: Member) -> Bool {
+  each.account(@meters).handicap
+      == handicap_by_count(@step, @by_name.size, @total_share, @placed, each.share, each.placed)
+    and each.account(@meters).target == target_by_count(@total_share, @placed, each.share)
+}
+
+pub spec fn Matcher.are_counts_enough(self) -> Bool {
+  every _, each in @by_name { @is_by_count(each) }
+}
+
+// Whether these destinations say all that placing and the standings depend on.
+pub spec fn Matcher.is_saved_as(self, destinations: [Destination]) -> Bool {
+  @by_name.size == destinations.size and every at, saved in destinations {
+    each = @by_name.values()[at]
+    each.is_from(saved)
+      and if saved.carried is some(carried) {
+        each.account(@meters).handicap == carried.handicap.units()
+          and each.account(@meters).target == carried.target.units()
+      } else {
+        @is_by_count(each)
+      }
+  }
+}
+
+spec fn starts_as(each: Member, given: Destination, team: Team) -> Bool {
+  account = each.account(Meters {})
+  each.is_from(given)
+    and each.starting_count == given.placed
+    and account.part == 0
+    and account.items_on_duty == 0
+    and if given.carried is some(carried) {
+      account.is_from(carried)
+    } else {
+      account.handicap == handicap_by_count(
+        team.step, team.size, team.total_share, team.placed, each.share, each.placed,
+      ) and account.target == target_by_count(team.total_share, team.placed, each.share)
+    }
+}
+
+// Whether every item so far was divided among those who are now on duty, by their present shares.
+pub spec fn Matcher.is_by_share(self) -> Bool {
+  every _, each in @by_name { each.part_offset.units() == 0 }
+}
+
+// The weights are in proportion to the destinations' parts, to within 2^-70 of an item.
+internal spec fn Matcher.is_quota_of(self, quota: Quota, each: Member) -> Bool {
+  quota.name == each.name
+    and quota.room == each.room(@meters)
+    and quota.weight
+      == if @is_by_share() {
+        Int(each.duty_share())
+      } else {
+        each.account(@meters).part.floor_div(1 << 56)
+      }
 }
 
 // Whether the rule puts `name` at least as high as `other`.
@@ -528,6 +739,23 @@ pub spec fn Matcher.most_ahead(self, name: Str, rival: Str, points: Int) -> Int 
   b.share + ((points + 1) * @by_name.size * a.share * b.share - 1).floor_div(@total_share * @step)
 }
 
+// How far the destination's handicap is above its rival's, in units of 2^-126.
+pub spec fn Matcher.gap(self, name: Str, rival: Str) -> Int {
+  @account(name).handicap - @account(rival).handicap
+}
+
+pub spec fn Matcher.count(self, name: Str) -> Int {
+  if @by_name.get(name) is some(each) { each.placed } else { 0 }
+}
+
+// The gap that there was `before`, widened by each item that `name` has had since, and narrowed by
+// each that its rival has.
+pub spec fn Matcher.gap_since(self, before: Matcher, name: Str, rival: Str) -> Int {
+  before.gap(name, rival)
+    + (@count(name) - before.count(name)) * before.rise(name)
+    - (@count(rival) - before.count(rival)) * before.rise(rival)
+}
+
 // Whether the rival could take this item if the favorite could, and for at most `lead` less.
 pub spec fn is_rivaled(scores: Scores, favorite: Str, rival: Str, lead: Int) -> Bool {
   score = scores.get(favorite) else return true
@@ -540,7 +768,10 @@ pub spec fn Matcher.started_with(self, destinations: [Destination]) -> Bool {
     now.name == each.name
       and now.share == each.share
       and now.cap == each.cap
+      and now.is_paused == each.is_paused
       and now.starting_count == each.placed
+      and now.part_offset.units() == 0
+      and now.on_duty_offset == 0
   }
 }
 

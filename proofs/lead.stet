@@ -9,10 +9,12 @@ internal proof fn higher_is_within_lead(
   rival: Str,
   rival_score: Int,
 ) {
-  require matcher.is_open(name), matcher.is_open(rival)
+  require matcher.are_counts_enough(), matcher.is_open(name), matcher.is_open(rival)
   require matcher.adjusted(name, score) >= matcher.adjusted(rival, rival_score)
   claim matcher.is_within_lead(name, rival, score - rival_score)
 
+  counts_give_handicap(matcher, name)
+  counts_give_handicap(matcher, rival)
   a = matcher.by_name[name]
   b = matcher.by_name[rival]
   size = matcher.by_name.size
@@ -31,6 +33,7 @@ internal proof fn one_more_stays_close(
   rival: Str,
   lead: Int,
 ) {
+  require before.are_counts_enough()
   require before.knows(favorite), before.knows(rival), is_rivaled(scores, favorite, rival, lead)
   require before.is_right(scores, :placed(winner)), after.has_one_more(before, winner.destination)
   claim after.most_ahead(favorite, rival, lead) == before.most_ahead(favorite, rival, lead)
@@ -49,6 +52,38 @@ internal proof fn one_more_stays_close(
       before.total_share * before.step,
       (lead + 1) * before.by_name.size * a.share * b.share,
     )
+  }
+}
+
+// An item moves the gap between two that are open by just the rise of whichever of them won it, and
+// the favorite wins only while that gap is within its lead.
+internal proof fn gap_moves_by_rise(
+  before: Matcher,
+  after: Matcher,
+  scores: Scores,
+  outcome: Outcome,
+  favorite: Str,
+  rival: Str,
+  lead: Int,
+) {
+  require before.knows(favorite), before.knows(rival), is_rivaled(scores, favorite, rival, lead)
+  require before.is_right(scores, outcome), after.follows(before, outcome)
+  claim after.rise(favorite) == before.rise(favorite),
+    after.rise(rival) == before.rise(rival),
+    before.rise(rival) >= 0
+  claim if after.is_open(rival) { before.is_open(rival) }
+  claim if after.is_open(favorite) { before.is_open(favorite) }
+  claim every name in [favorite, rival] {
+    after.count(name)
+      == before.count(name) + if outcome is :placed(to) and to.destination == name { 1 } else { 0 }
+  }
+
+  claim if before.is_open(rival) and before.is_open(favorite) {
+    after.gap(favorite, rival) == after.gap_since(before, favorite, rival)
+  }
+
+  claim if before.is_open(rival) and outcome is :placed(to) and to.destination == favorite {
+    before.is_open(favorite) and before.gap(favorite, rival) < (lead + 1) * (1 << 126)
   }
 }
 

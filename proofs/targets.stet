@@ -21,9 +21,10 @@ internal proof fn stays_balanced(
   spread: Int,
 ) {
   require before.is_balanced(spread), before.has_no_caps(), before.is_open_to_all(scores, spread)
+  require before.are_counts_enough(), before.is_all_open()
   require before.is_right(scores, outcome), after.names() == before.names()
   require if outcome is :placed(winner) { after.has_one_more(before, winner.destination) }
-  claim outcome is :placed(_), after.has_no_caps(), after.is_balanced(spread)
+  claim outcome is :placed(_), after.has_no_caps(), after.is_all_open(), after.is_balanced(spread)
 
   prove scores.has(before.names()[0]), before.is_open(before.names()[0])
 
