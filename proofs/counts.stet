@@ -32,7 +32,24 @@ internal proof fn counts_stay_enough(before: Matcher, after: Matcher, outcome: O
     prove every each in before.by_name.values() { before.is_open(each.name) and each.is_open() }
     open_shares_add_up(before.by_name.values())
     prove before.open_share == before.total_share, before.duty_share == before.total_share
-    prove every name, each in after.by_name { before.knows(name) and after.is_by_count(each) }
+    prove every name, each in after.by_name { after.is_by_count(each) } by {
+      one_stays_by_count(before, after, outcome, name)
+    }
+  }
+}
+
+proof fn one_stays_by_count(before: Matcher, after: Matcher, outcome: Outcome, name: Str) {
+  require after.follows(before, outcome), after.knows(name), before.is_open(name)
+  require before.open_share == before.total_share, before.duty_share == before.total_share
+  require before.is_by_count(before.by_name[name])
+  claim after.is_by_count(after.by_name[name])
+
+  was = before.account(name)
+  now = after.account(name)
+  prove now == before.account_after(name, outcome)
+  if outcome is :placed(winner) {
+    prove now.handicap == was.handicap + before.handicap_change(name, winner.destination)
+    prove now.target == was.target + units_above(1, before.total_share) * before.by_name[name].share
   }
 }
 
