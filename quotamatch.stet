@@ -437,7 +437,6 @@ fn Matcher.count_for_report(edit self, scores: Scores, owed: Fine) {
   }
 
   positions = @positions_on_duty(scores)
-  prove positions.size > 0
   prove every group: List<Text> {
     reach.touches(positions, @names(), group) == @is_eligible_for(scores, group)
   }

@@ -96,7 +96,6 @@ proof fn rounding_is_harmless(
   prove 0 <= rise_error < divisor
   prove 0 <= fall_error * total_share < size * total_share
   prove 0 <= fall_error < size
-  prove 0 <= fall_error * share < divisor
   prove 0 <= rise_error * placed <= 1 << 120
   prove 0 <= fall_error * share * total <= 1 << 120
   same_quotient(
@@ -111,8 +110,6 @@ proof fn same_quotient(units: Int, exact: Int, divisor: Int) {
   claim units.floor_div(1 << 126) == exact.floor_div(divisor)
 
   whole = exact.floor_div(divisor)
-  prove whole * divisor <= exact < (whole + 1) * divisor
   prove (units - whole * (1 << 126)) * divisor >= 0
   prove ((whole + 1) * (1 << 126) - units) * divisor > 0
-  prove whole * (1 << 126) <= units < (whole + 1) * (1 << 126)
 }

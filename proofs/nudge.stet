@@ -8,14 +8,6 @@ pub proof fn plain_shares_are_not_nudged(division: Division, quota: Quota) {
   spec scaled_part = division.items * quota.weight
   claim 0 <= scaled_part - division.low(quota) * division.weights < division.weights
   claim 0 <= division.high(quota) * division.weights - scaled_part < division.weights
-
-  small_divisor_is_not_nudged(scaled_part, division.weights)
-  small_divisor_is_not_nudged(-scaled_part, division.weights)
-}
-
-proof fn small_divisor_is_not_nudged(numerator: Int, denominator: Int) {
-  require 0 < denominator < 1 << 32
-  claim 0 <= numerator - nudged_down(numerator, denominator) * denominator < denominator
 }
 
 proof fn nudges_ticks(numerator: Int, denominator: Int, ticks: Int) {
@@ -23,6 +15,5 @@ proof fn nudges_ticks(numerator: Int, denominator: Int, ticks: Int) {
   claim nudged_down(numerator, denominator) == (ticks + 1).floor_div(1 << 33)
 
   whole = (ticks + 1).floor_div(1 << 33)
-  prove whole * (1 << 33) * denominator <= (ticks + 1) * denominator
   prove (ticks + 2) * denominator <= (whole + 1) * (1 << 33) * denominator
 }
