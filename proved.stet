@@ -111,7 +111,13 @@ pub fn a_pause_is_not_owed_for(edit matcher: Matcher, name: Str, items: [Scores]
     invariant matcher.count(name) == (old matcher).count(name),
       matcher.account(name) == (old matcher).account(name)
 
-    _ = matcher.assign(scores) catch _ { continue }
+    spec before = matcher
+    outcome = matcher.assign(scores) catch _ { continue }
+
+    // Without this step, the proof takes a long search.
+    prove before.account_after(name, outcome) == before.account(name) by {
+      unfold before.account_after(name, outcome)
+    }
   }
 
   matcher.resume(name)
@@ -279,6 +285,9 @@ pub fn no_assignment_beats_the_report(
     }
 
     _ = matcher.assign(scores)
+
+    // Without this step, the proof takes a long search.
+    prove every name, _ in scores { matcher.is_on_duty(name) }
   }
 
   quotas = matcher.quotas()
