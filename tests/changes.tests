@@ -171,6 +171,19 @@ test "the report gives a newcomer no more room than the items since it joined" {
   expect report(matcher) == ["b should get 30 items, but can get at most 20"]
 }
 
+// NOTES.md asks the owner about this.
+test "what a cap can't take is shared by parts, even with someone who was paused by then" {
+  var matcher = team("a b c")
+  matcher.set_cap("a", 10)
+  _ = send(edit matcher, 10, item_for("c"))
+  _ = send(edit matcher, 20, item_for("a b"))
+  matcher.pause("c")
+  expect report(matcher).is_empty()
+
+  _ = send(edit matcher, 100, item_for("a b c"))
+  expect report(matcher)[0] == "c should get 17 items, but can get at most 10"
+}
+
 test "a pause after every item loses no fractions" {
   var matcher =
     Matcher.new([Destination { name: "a", share: 3 }, Destination { name: "b" }], step: 1)
@@ -191,6 +204,37 @@ test "a paused destination's target doesn't move even in its last bit" {
   matcher.pause("b")
   _ = send(edit matcher, 4, item_for("a b c"))
   expect targets(matcher)[1] == 5.0 / 3.0
+}
+
+test "saved destinations keep what they carry, beside one that has just a count" {
+  saved = with_c_on_holiday().destinations()
+  matcher = Matcher.new(saved + [Destination { name: "d", placed: 17 }], step: each(6, 12))
+  expect handicaps(matcher)[..3] == [6, 0, -6] and targets(matcher) == [51.0, 51.0, 1.0, 30.0]
+  expect Matcher.new(matcher.destinations(), step: 6).handicap("d") == matcher.handicap("d")
+  expect Matcher.new(saved + [Destination { name: "d", placed: 17 }], step: 6).handicap("d") == -78
+}
+
+test "changes move no handicap, even with the most extreme shares, counts and step" {
+  var matcher = Matcher.new(
+    [
+      Destination { name: "a", placed: 1 << 55 },
+      Destination { name: "b", share: max_total_share - 2 },
+    ],
+    step: 0xffff_ffff,
+  )
+
+  _ = send(edit matcher, 3, item_for("a"))
+  before = handicaps(matcher)
+  matcher.pause("b")
+  matcher.set_share("b", 1)
+  matcher.set_share("a", max_total_share - 2)
+  matcher.join("c")
+  matcher.resume("b")
+  expect handicaps(matcher) == before + [before[0]]
+  expect report(matcher) == [
+    "b should get 2 items, but can get at most 0",
+    "a should get 1 item, but 3 can go nowhere else",
+  ]
 }
 
 test "everyone can be paused at once" {
