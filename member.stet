@@ -70,10 +70,15 @@ pub fn Member.has_room(self) -> Bool {
 pub fn Member.is_open(self) -> Bool { not @is_paused and @has_room() }
 
 pub fn Member.duty_share(self) -> Size {
+  claim result == 0 or result == @share, (result == 0) == @is_paused
+
   if @is_paused { 0 } else { @share }
 }
 
 pub fn Member.open_share(self) -> Size {
+  claim result == 0 or result == @share
+  claim (result == 0) == (@is_paused or (@cap is some(cap) and @placed >= cap))
+
   if @is_open() { @share } else { 0 }
 }
 
