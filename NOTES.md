@@ -46,7 +46,8 @@
 - An unplaced item moves no handicap, and isn't kept to be tried again.
 - The report on what's out of reach counts an item whose eligible destinations were all full, but
   not one that had none on duty.
-- After a change, a target in the report that's within 2^-33 of a whole number counts as that number.
+- After a change, a target in the report that's within 2^-33 of a whole number counts as that
+  number.
 - In the report, groups with too few items come first, in the order of their first destinations.
   Those with too many follow, in the order that their first items arrived.
 - Names are compared exactly, so "Ana" and "ana" are two destinations.

@@ -36,16 +36,25 @@ demo/main.stet is a longer example, with a cap that fills and a target that's ou
 | `Matcher.new(destinations, step)` | Fails if there are no destinations, two have one name, one is already over its cap, or a total is over the limits below. |
 | `assign(scores)` | Places an item, and returns its destination, its score and the score given up. Or it says that the item is unplaced, as `:none_eligible` or `:all_full`. It fails if a name is unknown. |
 | `preview(scores)` | Returns what `assign` would, and changes nothing. |
-| `standings()` | Each destination's count, target and handicap, and whether it has room. |
+| `standings()` | Each destination's count, target and handicap, and whether it has room or is paused. |
 | `handicap(name)` | The points that will be subtracted from that destination's next score. |
 | `out_of_reach()` | The targets that eligibility has ruled out. |
-| `destinations()` | The destinations with their counts, to carry on from later. |
+| `destinations()` | The destinations with all that's been learned, to carry on from later. |
+| `pause`, `resume`, `set_share`, `set_cap`, `join`, `level` | Change the team while it runs. See below. |
 | `placed`, `given_up` | Running totals of the items placed and the score given up. |
 
 ## How it balances
-A destination's *surplus* is the items that it has, less its share of all that have been placed.
+A destination is *on duty* unless it's paused, and *open* if it also has room. Each placed item:
+- raises the winner's handicap by step × average share ÷ its share, and
+- lowers every open destination's, the winner's included, by step × average share ÷ the total share
+  of those that were open when the item arrived.
+
+Other handicaps stand still. Fractions are carried, and a handicap is rounded down when it's used or
+shown. Until the first change or full destination, that comes to
 
     handicap = step × surplus × average share ÷ its share, rounded down
+
+where its *surplus* is the items that it has, less its share of all that have been placed.
 
 So a favorite's handicap rises until it wins just often enough. A tie in adjusted score goes to the
 higher score, and then to the name that sorts first.
@@ -55,8 +64,8 @@ to 100. Multiply coarser scores, such as one to five stars, by 25 first. With eq
 favorite that leads by 30 points stays about 30 ÷ step items ahead, however many arrive. So a larger
 step keeps closer to the targets, which matters if there are few items, and gives up more score.
 
-A destination that's full or seldom eligible still counts in the average share. If its share is
-large, the others act as if the step were larger, and give up more score. Beside an idle share of
+A destination that's paused, full or seldom eligible still counts in the average share. If its share
+is large, the others act as if the step were larger, and give up more score. Beside an idle share of
 28, two shares of 1 act as if it were ten times as large.
 
 The score *given up* is how much higher the best eligible destination with room scored. A better one
@@ -65,6 +74,38 @@ that was full doesn't count, since the cap cost that score and balance didn't.
 A cap isn't paced, since the matcher doesn't know how many items will come. One that's below the
 destination's target fills early, and leaves no room for better items that arrive later. If you know
 roughly how many items to expect, lower the share to match the cap.
+
+## Changing the team
+A change counts from when it's made. It moves no count, and no handicap but that of whoever joins or
+is levelled. The report and the score given up carry on.
+
+| Call | What it does |
+|-|-|
+| `pause(name)`, `resume(name)` | A paused destination is treated as left out of every item's scores, so you can go on scoring it. It's owed nothing for that time. Everyone may be paused at once. |
+| `set_share(name, share)` | Sets its share of the items from now on. |
+| `set_cap(name, cap)` | Sets its cap, or removes it if that's `none`. |
+| `join(name, share, cap)` | Adds a newcomer at the end, on duty, with a count of 0. The share is 1 and there's no cap, unless you give them. |
+| `level(name, colleague)` | Gives it the colleague's handicap, and changes nothing else. |
+
+A change fails with a `ChangeError` for an unknown name, a newcomer's name that's taken, a cap below
+the count, or shares that total more than the limit below. Then nothing has changed, and nor has it
+if you set what's already so.
+
+A newcomer starts with the middle handicap of the open destinations, or of all if none is open. Of
+two middle ones, it takes the higher. **Where regions share no items, that's only a guess, and so is
+a returner's old handicap, so level them with a colleague in their region.**
+```stet fragment
+matcher.join("Eve", share: 50)
+matcher.level("Eve", colleague: "Ana")
+```
+A destination that's on duty but left out of the scores builds up a shortfall, and then wins nearly
+all that it can until it has caught up. Pause it instead, or level it to write the shortfall off.
+
+Someone who leaves is paused for good. Their share still counts in the average and toward the limit,
+so if it's large, set it to 1.
+
+A standing's target grows only with the items placed while that destination is on duty. Each is
+divided among those on duty, full or not, by the shares then in force.
 
 ## Targets that are out of reach
 `out_of_reach()` looks at who was eligible for each item so far, and returns the groups that no
@@ -86,11 +127,14 @@ small should get 100 items, but can get at most 1
 **A member's miss is part of its group's, so don't add the two.** Here the group is 100 items short,
 and 99 of those are small's.
 
-The report's targets allow for caps. A destination's *room* is its cap less the count that it
-started with in this matcher, and is unlimited if it has no cap.
-- The items that this matcher has seen are divided by share, including those that found every
-  eligible destination full. A destination whose exact part is more than its room has its room as
-  its target. What's left is divided again among the others, until no part is more than its room.
+The report's targets allow for changes and caps. A destination's *room* is the number of the
+report's items that arrived while it was on duty, or its present cap less the count that it started
+with in this matcher, if that's less.
+- Each item that this matcher has seen is divided among those on duty when it arrived, by the shares
+  then in force. That includes items that found every eligible destination full, but not those that
+  had none on duty. A destination's parts are added up.
+- A destination whose exact part is more than its room has its room as its target. What's left is
+  divided again among the others, in proportion to their parts, until no part is more than its room.
 - Only then is each target rounded: down for `:too_few_eligible`, and up for `:too_many_exclusive`.
 - If there are more items than the whole team has room for, each target is its room, and there are
   no `:too_many_exclusive` lines. The team is simply full.
@@ -98,27 +142,27 @@ started with in this matcher, and is unlimited if it has no cap.
 So with equal shares and 900 leads, Ana's cap of 50 gives her a target of 50, and Ben and Cy 425
 each. She's short even alone only if she was eligible for fewer than 50.
 
-The standings' targets are plain shares of all the items placed, including carried-over ones. So
-after a cap fills or a rebuild, either can show a miss that the other doesn't.
+The standings' targets don't allow for caps, and are of the items placed, including carried-over
+ones. So after a cap fills or a rebuild, either can show a miss that the other doesn't.
 
-## Carrying on, and changing the destinations
-All that's learned is in each destination's `placed` count. Save `matcher.destinations()` and pass
-it to `Matcher.new` to carry on, with other shares, caps or destinations if you like. The new
-matcher's `given_up` and `out_of_reach()` start afresh.
+## Saving and carrying on
+Save every field of `matcher.destinations()`, and pass them to `Matcher.new` with the same step. The
+new matcher keeps their pauses, handicaps and standings, and makes the same choices. Its `given_up`
+and `out_of_reach()` start afresh.
 
-Shortfalls are never forgotten, so a destination that's new, was long ineligible or has had its
-share raised wins nearly all that it can until it has caught up. To avoid that, start it level with
-the others:
-
-    placed = its share × the others' total count ÷ the others' total share
-
-Leave out of those totals any destination that's full or far behind. The `target` in its standing is
-too low a start, since the start itself raises the targets. A cap counts all of `placed`, so raise
-the cap by as much as you raise the count.
+Until the first change or full destination, the counts hold all that's been learned. Once they
+don't, each destination also has its handicap and target in `carried`, and keeps those whatever
+step, shares or others it's given with. One that's given with just a count starts with the handicap
+that its surplus gives, and with its plain share of all the counts as its target. So to add someone
+or change a share without a flood, make the matcher first, and then make the change.
 
 ## Size and limits
 A score can be any Int. The step, and the total of the shares, can be from 1 to 2^32 - 1, and the
-starting counts can add up to 2^55. Those limits keep the arithmetic exact.
+starting counts can add up to 2^55. Handicaps and targets are carried to 126 binary places,
+so all the rounding in a matcher's life is far below a millionth.
+
+Placing an item takes no longer when it fills a cap. `join` sorts the team's handicaps, and the
+other changes take the same short time in any team.
 
 A matcher keeps a count for each different set of eligible destinations that it has seen. If the
 sets seldom repeat, that grows with the items, so rebuild a long-lived matcher now and then. In
@@ -132,10 +176,11 @@ Each of these holds for every input, in calls that don't panic.
 
 **Setting up**
 - `Matcher.new` accepts every setup but those that its row in the table lists, and a refusal names a
-  fault that the setup has. The matcher starts with the names, shares, caps and counts given.
+  fault that the setup has. The matcher starts with the names, shares, caps, counts and pauses
+  given, and with the handicaps and targets that they carry or that their counts give.
 
 **Placing an item**
-- An item goes to the eligible destination with room that has the highest adjusted score, and is
+- An item goes to the open, eligible destination that has the highest adjusted score, and is
   unplaced only if there's none. It's refused only if it names an unknown destination, and the
   refusal gives that name. `preview` returns what `assign` would.
 - No destination ever has more than its cap.
@@ -143,29 +188,48 @@ Each of these holds for every input, in calls that don't panic.
   score given up. Nor does listing the scores in another order.
 - A placed item adds one to its destination's count and no other. An unplaced item changes no count
   of a destination, and a refused one changes nothing.
+- An item moves each handicap and target by just what the rules above say, to 126 binary places.
 - The score given up is as described above, and `given_up` is its total.
 - `handicap` and `standings()` give the handicaps that are used. The standings also have the right
-  names, order, counts and room.
+  names, order, counts, room and pauses.
 - A matcher that's rebuilt from its `destinations()`, with the same step and at most 2^55 items,
-  makes the same choice for the next item.
+  has the same destinations, with their pauses, handicaps and targets, and makes the same choice for
+  the next item.
+
+**Changing the team**
+- A change is refused just when the list above says, and then changes nothing. Nor does setting
+  what's already so.
+- A pause, a resume, a share or a cap sets just that. It moves nobody's count, handicap, target or
+  part in the report, nor the score given up or the report's items.
+- `level` gives one destination its colleague's handicap, and moves nothing else.
+- `join` adds the newcomer last, on duty, with nothing placed or owed, and moves nothing else. Its
+  handicap is that of someone who's open, if anyone is. That it's the middle one is only tested.
 
 **Over a stream of any length, in any order**
-- A favorite never gets an item that a rival could take, once it's further ahead of that rival than
-  its lead in score pays for. So it ends at most one item past that point, or else no further ahead
-  than it began. With equal shares, that's lead ÷ step + 1 items ahead. This needs the rival to be
-  eligible whenever the favorite is, and to have room throughout.
+- A paused destination gets nothing, and comes back with the handicap, the target and the part in
+  the report that it left with. But what a cap can't take can still raise its target in the report
+  (see NOTES.md).
+- From destinations with just counts, and until the first change or full destination, each handicap
+  is exactly the one that its surplus gives, and the counts are all that's saved.
+- A favorite never gets an item that a rival could take, once its handicap is a whole point further
+  above the rival's than its lead in score. So from one change to the next, it ends at most one item
+  past that point, or else no further ahead than it began. This needs the rival to be eligible
+  whenever the favorite is, and to be open throughout. With equal shares, and until the first change
+  or full destination, that's lead ÷ step + 1 items ahead.
 - The destinations get their shares. Let *slack* be (spread + 1) ÷ step, where no two scores of one
   item are more than *spread* apart, and let *weight* be a destination's share ÷ the average share.
   It's over its target by less than weight × slack + 1 items, and under it by less than
-  weight × (slack + 1). This needs counts that start at zero, no caps, and every item to be eligible
-  for every destination.
+  weight × (slack + 1). This needs a fresh start from zero, no caps, pauses or changes, and every
+  item to be eligible for every destination.
 
 **The report on what's out of reach**
-- Each item that has an eligible destination is tallied once, for just those destinations, even if
-  they're all full. Refused items and carried-over counts aren't tallied.
-- Before it's rounded, each target is the same number of items for each share, or the destination's
-  room if that's less. They add up to the tallied items, unless the team has no room for that many.
-  Then each is its room, and no line is `:too_many_exclusive`.
+- Each item that has an eligible destination on duty is tallied once, for just those destinations,
+  even if they're all full. Refused items and carried-over counts aren't tallied.
+- Before it's rounded, each target is the same multiple of the destination's part, or its room if
+  that's less. They add up to the tallied items, unless the team has no room for that many. Then
+  each is its room, and no line is `:too_many_exclusive`. Without changes, the parts are the exact
+  shares. After one, they're kept to 2^-70 of an item, and a target within 2^-33 of a whole number
+  counts as that number.
 - No line asks for more than its destinations have room for.
 - A group or a member that's reported really is out of reach. A line's `target` is the total of its
   destinations' rounded targets, and no assignment of the tallied items gets closer to it than
@@ -175,11 +239,16 @@ Each of these holds for every input, in calls that don't panic.
 ## What's checked as it runs
 - The search inside `out_of_reach()` isn't proved. Each group and member that it finds is checked by
   a function that is, and the call panics if one is wrong.
-- Positions and totals inside `assign` and `out_of_reach()`, and counts, which stop at 2^56.
+- Positions and totals inside `assign` and `out_of_reach()`, and counts, which stop at 2^56. A
+  `carried` that's made up by hand can overflow, if it's near 2^126.
   `out_of_reach()` can also panic on so many sets that its search would need tens of GB.
 - A share or a step that's out of range panics where it's passed in.
 
 ## What's only tested
+- That all the rules work together through changes. A model with exact fractions is run through
+  every kind of change, on up to five destinations with shares large and small. Each choice,
+  standing and report has to agree with it, and a matcher that's saved and made again along the way
+  has to make the same choices and have the same standings.
 - That `out_of_reach()` misses nothing, so that an empty report means that the targets could have
   been met within the caps, and that some assignment does reach `closest`, caps aside. It's compared
   with trying every assignment of up to 20 items to four destinations, with caps, carried-over
@@ -197,6 +266,8 @@ Each of these holds for every input, in calls that don't panic.
   the share belongs to a destination that fills early, the loss can be six points for each item.
 - That `out_of_reach()` is about as quick for territories and tiers as for sets that are drawn at
   random, with up to 4,000 destinations, and where all of those have caps.
-- That a destination that's started level with the others gets just its share from then on.
-- The `target` in the standings, the wording of messages, and that a rebuilt matcher goes on making
-  the same choices after its first.
+- That placing is about as quick while 40,000 caps fill, and that changes are about as quick after
+  half a million earlier rounds of them.
+- That a destination that's given a count level with the others' gets just its share from then on.
+- The `target` in the standings as a float, the reason that a refused change gives, the wording of
+  messages, and that a rebuilt matcher goes on making the same choices after its first.

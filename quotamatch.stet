@@ -19,11 +19,12 @@ must only panic explicitly
 // A count is a Size, so starting at half of its range leaves more room than any run could use up.
 const max_starting_count = 1 << 55
 
-// Shares and the step have 32 bits each, so that a handicap is exact in 128 bits at any count.
+// Shares and the step have 32 bits each, so that a handicap's whole part fits in 128 bits at any
+// count.
 pub const max_total_share = 0xffff_ffff
 pub type Share = Int where 1 <= it <= max_total_share
 
-// How many points of handicap each item of surplus adds, for a destination with an average share.
+// How many points of handicap each item adds, for a winner with an average share.
 pub type Step = Int where 1 <= it <= 0xffff_ffff
 
 pub data Destination {

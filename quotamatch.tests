@@ -322,12 +322,12 @@ test "twenty uneven destinations get their shares, when each is eligible only ha
   }
 }
 
-// The count that the README says to start a destination with, so that it doesn't have to catch up.
+// The count to start a destination with, so that it doesn't have to catch up.
 fn head_start(others: [Destination], share: Share) -> Size {
   share * others.sum(each => each.placed) / others.sum(each => each.share)
 }
 
-test "a destination that's added as the README says doesn't take items that it's the worst for" {
+test "a destination that's added with a head start doesn't take items that it's the worst for" {
   others = [Destination { name: "a", placed: 10_000 }, Destination { name: "b", placed: 10_000 }]
   newcomer = Destination { name: "new", placed: head_start(others, 1) }
   var matcher = Matcher.new(others + [newcomer], step: 1)
