@@ -85,6 +85,16 @@ internal proof fn gap_moves_by_rise(
   claim if before.is_open(rival) and outcome is :placed(to) and to.destination == favorite {
     before.is_open(favorite) and before.gap(favorite, rival) < (lead + 1) * (1 << 126)
   }
+
+  // Without these steps, the proof takes a long search.
+  prove after.account(favorite) == before.account_after(favorite, outcome)
+  prove after.account(rival) == before.account_after(rival, outcome)
+
+  if before.is_open(rival) and before.is_open(favorite) and outcome is :placed(to) {
+    prove after.gap(favorite, rival) - before.gap(favorite, rival)
+      == before.handicap_change(favorite, to.destination)
+        - before.handicap_change(rival, to.destination)
+  }
 }
 
 // With equal shares, the limit comes to lead ÷ step + 1 items.
