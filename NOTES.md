@@ -1,39 +1,52 @@
 # Notes
 
 ## Open questions
-- Should what a cap can't take go to someone who was paused when it arrived? The ticket adds up the
-  parts first and applies the caps afterward, and the report does just that. Say that a has a cap of
-  10, and c is paused after 30 items for a, b and c. After 100 more, c's target in the report has
-  gone from 10 to 17, which looks like being owed for the pause (rule 11). It can never pass the 30
-  that arrived while c was on duty, and c's handicap and standing don't move.
+- May a move take its receiver past its cap? The ticket doesn't list that as a refusal, but hard caps
+  are never exceeded (rule 2). So the move is refused whole, and the caller can raise the cap first.
+- May a move go to someone who's paused? The ticket doesn't list that either, but a paused
+  destination gets nothing (rule 11). So it's refused, and the caller can resume them, move the items
+  and pause them again.
 
 ## Rules that must always hold
 1. An item goes to the eligible destination with room that has the highest adjusted score. It's
    reported as unplaced only if there's no such destination. One that's paused isn't eligible.
-2. No destination is ever given more than its cap.
+2. No destination ever has more than its cap, whether its items were placed or moved there.
 3. Adding the same whole number to all of an item's scores never changes where it goes.
-4. No item is lost or counted twice. An item or a change that's refused changes nothing, and nor
-   does setting what's already so.
+4. No item is lost or counted twice. An item, a change or a move that's refused changes nothing, and
+   nor does setting what's already so.
 5. A favorite isn't swamped: while another destination could take its items, it gets only a bounded
-   number of items ahead between one change and the next.
+   number of items ahead between one change or move and the next.
 6. The score reported as given up is what the item really lost to balancing.
 7. A target is reported as out of reach only if no assignment could have met it. If nothing is
    reported, some assignment within the caps could have met them all, leaving items unplaced only if
-   the whole team is full. The caps are those that now stand.
+   the whole team is full. The caps and starting counts are those that now stand, and an item is
+   eligible only for those that it was scored for, wherever it was moved later.
 8. The report never says that anyone should get more than their cap has room for, or more than
    arrived while they were on duty.
 9. A destination that's out of reach even alone always has a line of its own. In a team that's
    simply full, that's only one that was eligible for too few.
 10. A change moves no count, and no handicap but that of whoever joins or is levelled.
-11. A paused destination gets nothing, and is owed nothing for that time.
+11. A paused destination gets nothing, even by a move, and is owed nothing for that time. In the
+    report alone, what a cap can't take may raise its target, up to the items that arrived while it
+    was on duty.
 12. Until the first change or full destination, the handicaps and targets are just those that the
-    counts give, and the counts are all that has to be saved.
+    counts give, and the counts are all that has to be saved. A move doesn't count as a change.
 13. A matcher that's made from saved destinations, with the same step, keeps their pauses, handicaps
     and standings, and makes the same choices.
+14. A move loses no item and makes none, and happens whole or not at all.
+15. A move touches no count or handicap but the giver's and the receiver's. It leaves the total
+    placed, the standings' targets, the score given up and the report's items as they are.
 
 ## Other rules
-- A cap counts all that a destination has been given, and isn't paced.
-- A destination that's full or paused counts in the average share, and its handicap stands still.
+- A cap counts all that a destination has, and isn't paced. Giving items away makes room again.
+- A destination that's full or paused counts in the average share, and no item that arrives moves
+  its handicap.
+- For each item that's moved, the giver's handicap falls and the receiver's rises by step × average
+  share ÷ its own share, at today's shares. The giver may be paused or full.
+- A giver's items from this matcher go first. The rest pass from its starting count to the
+  receiver's.
+- A move is checked for the giver's name, the receiver's, and then the giver's count. After that,
+  moving none or to the giver itself is accepted, even if the receiver is paused or full.
 - `Matcher.new` takes counts as they're given, and its shares apply to those that come with just a
   count. Its report starts afresh.
 - A standing's target grows with the items placed while it's on duty, even if it's full.
