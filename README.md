@@ -142,6 +142,9 @@ with in this matcher, if that's less.
 So with equal shares and 900 leads, Ana's cap of 50 gives her a target of 50, and Ben and Cy 425
 each. She's short even alone only if she was eligible for fewer than 50.
 
+What a cap can't take may raise a paused destination's target in the report, but only up to the
+number of items that arrived while it was on duty. Its handicap and standing don't move.
+
 The standings' targets don't allow for caps, and are of the items placed, including carried-over
 ones. So after a cap fills or a rebuild, either can show a miss that the other doesn't.
 
@@ -207,8 +210,8 @@ Each of these holds for every input, in calls that don't panic.
 
 **Over a stream of any length, in any order**
 - A paused destination gets nothing, and comes back with the handicap, the target and the part in
-  the report that it left with. But what a cap can't take can still raise its target in the report
-  (see NOTES.md).
+  the report that it left with. But what a cap can't take can still raise its target in the report,
+  up to its room.
 - From destinations with just counts, and until the first change or full destination, each handicap
   is exactly the one that its surplus gives, and the counts are all that's saved.
 - A favorite never gets an item that a rival could take, once its handicap is a whole point further

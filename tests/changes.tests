@@ -171,7 +171,6 @@ test "the report gives a newcomer no more room than the items since it joined" {
   expect report(matcher) == ["b should get 30 items, but can get at most 20"]
 }
 
-// NOTES.md asks the owner about this.
 test "what a cap can't take is shared by parts, even with someone who was paused by then" {
   var matcher = team("a b c")
   matcher.set_cap("a", 10)
@@ -182,6 +181,11 @@ test "what a cap can't take is shared by parts, even with someone who was paused
 
   _ = send(edit matcher, 100, item_for("a b c"))
   expect report(matcher)[0] == "c should get 17 items, but can get at most 10"
+
+  // However much more the cap can't take, c's target stops at the 30 that it was on duty for.
+  matcher.set_share("a", 100)
+  _ = send(edit matcher, 1_000, item_for("a b c"))
+  expect report(matcher)[0] == "c should get 30 items, but can get at most 10"
 }
 
 test "a pause after every item loses no fractions" {
