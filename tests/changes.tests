@@ -1,32 +1,11 @@
 // The cases from the ticket on changing the team. The step is 6 and the shares are 1, unless others
 // are given.
 import quotamatch { ChangeError, Destination, Matcher, Scores, Standing, max_total_share }
-
-fn team(names: Str) -> Matcher {
-  Matcher.new(names.words().map(name => Destination { name }), step: 6)
-}
-
-// An item that scores 0 for each of these names.
-fn item_for(names: Str) -> Scores { Map.of(names.words().list(), name => ("{name}", 0)) }
+import ./helpers { counts, handicaps, item_for, report, send, targets, team }
 
 fn item_scoring(a: Int, b: Int, c: Int) -> Scores {
   Scores.of_pairs([("a", a), ("b", b), ("c", c)])
 }
-
-// Sends the same item several times, and says where each went.
-fn send(edit matcher: Matcher, count: Size, scores: Scores) -> Text {
-  List
-    .filled_by(count, _ => match matcher.assign(scores) {
-      :placed(placement) => placement.destination
-      :unplaced(reason) => Text(reason.name)
-    })
-    .join(" ")
-}
-
-fn counts(matcher: Matcher) -> List<Int> { matcher.standings().map(each => Int(each.placed)) }
-fn handicaps(matcher: Matcher) -> List<i128> { matcher.standings().map(each => each.handicap) }
-fn targets(matcher: Matcher) -> List<F64> { matcher.standings().map(each => each.target) }
-fn report(matcher: Matcher) -> List<Text> { matcher.out_of_reach().map(line => "{line}") }
 
 fn with_c_on_holiday() -> Matcher {
   var matcher = team("a b c")
