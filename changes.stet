@@ -56,7 +56,7 @@ pub fn Matcher.set_share(edit self, name: Str, share: Share) fails ChangeError {
   @amend(Member { ..@member(name), share })
 }
 
-// A cap of none removes it. A cap counts all that the destination has been given.
+// A cap of none removes it. A cap counts all that the destination has.
 pub fn Matcher.set_cap(edit self, name: Str, cap: Size?) fails ChangeError {
   claim succeeds
     == ((old @by_name).get(name) is some(was) and not (cap is some(most) and most < was.placed))

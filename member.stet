@@ -25,7 +25,8 @@ pub data Member {
   cap: Size?,
   placed: Size,
   is_paused: Bool,
-  // The count that it came with, which uses up room but isn't in the report.
+  // How many of its items were placed before this matcher was made. They use up room, but aren't in
+  // the report.
   starting_count: Size,
   handicap_offset: Fine = Fine {},
   target_offset: Fine = Fine {},
@@ -151,7 +152,7 @@ pub fn Member.quota(self, weight: Weight, meters: Meters) -> Quota {
 
   var room = @items_on_duty(meters)
   if @cap is some(cap) {
-    room = min(room, Size.of(cap - @starting_count) else panic("a count never falls"))
+    room = min(room, Size.of(cap - @starting_count) else panic("it has its starting count"))
   }
 
   if weight == 0 and room > 0 { panic("whoever was on duty for an item has a part of it") }
@@ -167,6 +168,42 @@ pub fn Member.win(edit self, rise: Fine, meters: Meters) {
   handicap = @handicap(meters).plus(rise)
   @placed += 1
   @set_handicap(handicap, meters)
+}
+
+// It has `count` fewer items, of which `starting_items` come off its starting count.
+pub fn Member.after_giving(
+  self,
+  count: Size,
+  starting_items: Size,
+  relief: Fine,
+  meters: Meters,
+) -> Member {
+  var giver = Member {
+    ..self,
+    placed: @placed - count,
+    starting_count: @starting_count - starting_items,
+  }
+
+  giver.set_handicap(@handicap(meters).minus(relief.times(count)), meters)
+  giver
+}
+
+// It has `count` more items, of which `starting_items` add to its starting count.
+pub fn Member.after_receiving(
+  self,
+  count: Size,
+  starting_items: Size,
+  rise: Fine,
+  meters: Meters,
+) -> Member {
+  var receiver = Member {
+    ..self,
+    placed: @placed + count,
+    starting_count: @starting_count + starting_items,
+  }
+
+  receiver.set_handicap(@handicap(meters).plus(rise.times(count)), meters)
+  receiver
 }
 
 // What a share of 1 is owed of one item. It's rounded up, so that whole targets aren't shown short.
@@ -196,6 +233,15 @@ pub fn Team.fall(self, open_share: Share) -> Fine {
   claim result.units() == units_below(@step * @total_share, @size * open_share)
 
   Fine.ratio(u64(@step) * u64(@total_share), u64(@size) * u64(open_share), :floor)
+}
+
+// How far each item that it gives away lowers the giver's handicap. Like a fall, that's rounded
+// down. But a handicap that's just what the count gives holds a whole rise for each item. Taking
+// those back keeps it so, and then the counts are still all that has to be saved.
+pub fn Team.relief(self, giver: Member, meters: Meters) -> Fine {
+  share = giver.share
+  if giver.handicap(meters) == @by_count(share, giver.placed).handicap { return @rise(share) }
+  Fine.ratio(u64(@step) * u64(@total_share), u64(@size) * u64(share), :floor)
 }
 
 // What a destination with this count would have, if the team had always been as it is, and open.

@@ -7,7 +7,7 @@
 
 pub module
 
-part changes, proofs/counts, proofs/saving, proofs/lead, proofs/targets
+part changes, moves, proofs/counts, proofs/saving, proofs/lead, proofs/targets
 
 import ./division { Quota, divide, is_too_many }
 import ./fine { units_above, units_below }
