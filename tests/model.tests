@@ -1,5 +1,5 @@
-// Compares a matcher whose team keeps changing with a slow model, which is written from the ticket.
-// The model visits every destination for every item, and its fractions are exact.
+// Compares a matcher whose team keeps changing and moving items with a slow model, which is written
+// from the tickets. The model visits every destination for every item, and its fractions are exact.
 import big { Integer }
 import quotamatch { Destination, Matcher, OutOfReach, Outcome, Placement, Scores, Share, Step }
 
@@ -34,6 +34,7 @@ data Rep {
   share: Share,
   cap: Size?,
   placed: Size = 0,
+  starting_count: Size = 0,
   is_paused: Bool = false,
   handicap: Ratio = ratio(0),
   target: Ratio = ratio(0),
@@ -48,6 +49,23 @@ fn Rep.is_open(self) -> Bool { not @is_paused and @has_room() }
 data Model { step: Step, reps: List<Rep>, items: List<List<Text>> = [], given_up: i128 = 0 }
 
 data Refused {}
+
+// Each starts with the handicap that its surplus gives, and its plain share of the counts.
+fn Model.new(team: [Destination], step: Step) -> Model {
+  shares = team.sum(each => i128(each.share))
+  total = team.sum(each => i128(each.placed))
+  reps = team.map(each => Rep {
+    name: each.name,
+    share: each.share,
+    cap: each.cap,
+    placed: each.placed,
+    starting_count: each.placed,
+    handicap: ratio((each.placed * shares - total * each.share) * step, team.size * each.share),
+    target: ratio(total * each.share, shares),
+  })
+
+  Model { step, reps }
+}
 
 fn Model.find(self, name: Str) -> Int {
   @reps.find_where(rep => rep.name == name) else fail Refused {}
@@ -102,6 +120,24 @@ fn Model.join(edit self, name: Str, share: Share, cap: Size?) {
   @reps.push(Rep { name, share, cap, handicap: others[(others.size - 1) / 2].handicap })
 }
 
+// Hands the items over one at a time, so a refusal leaves some of them moved.
+fn Model.move(edit self, giver: Int, receiver: Int, count: Size) {
+  if count > @reps[giver].placed { fail Refused {} }
+  if giver == receiver { return }
+  points = i128(@step) * @share_of(_ => true)
+  for _ in 0..count {
+    if not @reps[receiver].is_open() { fail Refused {} }
+    is_starting_item = @reps[giver].placed == @reps[giver].starting_count
+    size = @reps.size
+    for (at, change) in [(giver, -1), (receiver, 1)] {
+      edit rep = @reps[at]
+      rep.placed += change
+      if is_starting_item { rep.starting_count += change }
+      rep.handicap = rep.handicap.plus(ratio(change * points, size * rep.share))
+    }
+  }
+}
+
 // The report's targets before they're rounded, found by filling one destination's room at a time.
 fn Model.report_targets(self) -> List<Ratio> {
   rooms = @reps.map(rep => rep.room())
@@ -126,7 +162,7 @@ fn Model.report_targets(self) -> List<Ratio> {
 }
 
 fn Rep.room(self) -> Int {
-  if @cap is some(cap) { min(cap, @items_on_duty) } else { @items_on_duty }
+  if @cap is some(cap) { min(cap - @starting_count, @items_on_duty) } else { @items_on_duty }
 }
 
 fn Model.is_team_full(self) -> Bool { @reps.sum(rep => rep.room()) < @items.size }
@@ -265,24 +301,60 @@ fn apply(edit matcher: Matcher, change: Change) -> Bool {
   true
 }
 
-data Round { change: Change, is_saved: Bool, points: [Points?; 5], repeats: Repeats }
+// The giver and the receiver are positions, which wrap around the team.
+type Seat = Int where 0 <= it <= 4
+type Few = Int where 0 <= it <= 6
+data Move { giver: Seat, receiver: Seat, count: Few }
+
+// What the model would be after the move, or none if it's refused.
+fn Model.after(self, move: Move) -> Model? {
+  var moved = copy self
+  moved.move(move.giver % @reps.size, move.receiver % @reps.size, move.count) catch _ {
+    return none
+  }
+
+  moved
+}
+
+// Makes the move in a matcher. If its counts were all that had to be saved, they still are.
+fn Model.check_move(self, edit matcher: Matcher, move: Move) {
+  giver = @reps[move.giver % @reps.size].name
+  receiver = @reps[move.receiver % @reps.size].name
+  before = matcher
+  if @after(move) is not none {
+    matcher.move(giver, receiver, move.count)
+  } else {
+    expect matcher.move(giver, receiver, move.count) fails
+    expect matcher == before
+  }
+
+  if before.destinations().all(each => each.carried is none) {
+    expect matcher.destinations().all(each => each.carried is none)
+  }
+}
+
+data Round {
+  moves: [Move?; 2],
+  change: Change,
+  is_saved: Bool,
+  points: [Points?; 5],
+  repeats: Repeats,
+}
 
 test "a changing team agrees with the model, and so does one that's saved and made again" (
-  starts: [(AnyShare, SmallCap?); 3],
+  starts: [(AnyShare, SmallCap?, Few); 3],
   step: Step,
   rounds: [Round; 12],
 ) {
   team = List.filled_by(3, at => Destination {
     name: Who.all[at].name,
     share: starts[at].0.value(),
-    cap: cap_of(starts[at].1),
+    cap: starts[at].1.map(room => Size(room + starts[at].2)),
+    placed: starts[at].2,
   })
 
   var matcher = Matcher.new(team, step), rebuilt = copy matcher
-  var model = Model {
-    step,
-    reps: team.map(each => Rep { name: each.name, share: each.share, cap: each.cap }),
-  }
+  var model = Model.new(team, step)
 
   for round in rounds {
     var scores = Scores()
@@ -294,6 +366,13 @@ test "a changing team agrees with the model, and so does one that's saved and ma
       outcome = model.assign(scores)
       expect matcher.preview(scores) == outcome and matcher.assign(scores) == outcome
       expect rebuilt.assign(scores) == outcome
+    }
+
+    for move in round.moves.filter_map(each => each) {
+      model.check_move(edit matcher, move)
+      model.check_move(edit rebuilt, move)
+      if model.after(move) is some(moved) { model = moved }
+      model.check_standings(matcher)
     }
 
     before = matcher
