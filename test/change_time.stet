@@ -1,5 +1,6 @@
-// Times placing while thousands of caps fill, and changes after a long history. Each time is set
-// against the same work without the caps or the history, so any machine can run this.
+// Times placing while thousands of caps fill, changes after a long history, and large moves. Each
+// time is set against the same work without the caps, the history or the size, so any machine can
+// run this.
 import quotamatch { Destination, Matcher, Scores }
 import random
 
@@ -50,8 +51,27 @@ fn time_changes(earlier_rounds: Size) -> Duration {
   took
 }
 
+fn time_moves(count: Size) -> Duration {
+  team = List.filled_by(1_000, at => Destination {
+    name: "{at}",
+    share: 1 + at % 30,
+    placed: 1_000_000_000_000,
+  })
+
+  var matcher = Matcher.new(team, step: 1), rng = random.new(1)
+  start = Clock.monotonic()
+  for _ in 0..500_000 {
+    matcher.move("{rng.below(1_000)}", "{rng.below(1_000)}", count)
+  }
+
+  took = Clock.monotonic() - start
+  Console.print("Made 500,000 moves of {count.with_noun("item", "items")} in {took}")
+  took
+}
+
 fn main() -> u8 {
   is_placing_quick = time_placing(cap: 6) <= time_placing(cap: none) * most_times_slower
   is_changing_quick = time_changes(500_000) <= time_changes(0) * most_times_slower
-  if is_placing_quick and is_changing_quick { 0 } else { 1 }
+  is_moving_quick = time_moves(1_000_000_000) <= time_moves(1) * most_times_slower
+  if is_placing_quick and is_changing_quick and is_moving_quick { 0 } else { 1 }
 }
