@@ -178,6 +178,11 @@ pub fn Member.after_giving(
   relief: Fine,
   meters: Meters,
 ) -> Member {
+  proved require count <= @placed, starting_items <= @starting_count
+  claim result.has_terms_of(self) and result.placed == @placed - count
+  claim result.starting_count == @starting_count - starting_items
+  claim result.account(meters) == @account(meters).raised(-relief.units() * count)
+
   var giver = Member {
     ..self,
     placed: @placed - count,
@@ -196,6 +201,11 @@ pub fn Member.after_receiving(
   rise: Fine,
   meters: Meters,
 ) -> Member {
+  proved require @placed + count <= 1 << 56, @starting_count + starting_items <= 1 << 56
+  claim result.has_terms_of(self) and result.placed == @placed + count
+  claim result.starting_count == @starting_count + starting_items
+  claim result.account(meters) == @account(meters).raised(rise.units() * count)
+
   var receiver = Member {
     ..self,
     placed: @placed + count,
@@ -239,6 +249,14 @@ pub fn Team.fall(self, open_share: Share) -> Fine {
 // down. But a handicap that's just what the count gives holds a whole rise for each item. Taking
 // those back keeps it so, and then the counts are still all that has to be saved.
 pub fn Team.relief(self, giver: Member, meters: Meters) -> Fine {
+  claim result.units()
+    == if giver.account(meters).handicap
+        == handicap_by_count(@step, @size, @total_share, @placed, giver.share, giver.placed) {
+          units_above(@step * @total_share, @size * giver.share)
+        } else {
+          units_below(@step * @total_share, @size * giver.share)
+        }
+
   share = giver.share
   if giver.handicap(meters) == @by_count(share, giver.placed).handicap { return @rise(share) }
   Fine.ratio(u64(@step) * u64(@total_share), u64(@size) * u64(share), :floor)
@@ -283,6 +301,10 @@ pub spec fn Account.is_from(self, start: Carried) -> Bool {
     and @target == start.target.units()
     and @part == 0
     and @items_on_duty == 0
+}
+
+pub spec fn Account.raised(self, units: Int) -> Account {
+  Account { ..self, handicap: @handicap + units }
 }
 
 pub spec fn Member.is_from(self, destination: Destination) -> Bool {

@@ -3,7 +3,8 @@ import ./division { Division, Quota, divide }
 import ./quotamatch {
   Destination, Matcher, OutOfReach, Step, is_valid_setup, Outcome, Scores, higher_is_within_lead,
   is_rivaled, one_more_stays_close, starts_balanced, stays_balanced, balanced_is_near_target,
-  counts_give_handicap, counts_stay_enough, gap_moves_by_rise, saved_alike, saved_setup_is_valid,
+  counts_give_handicap, counts_stay_enough, gap_moves_by_rise, move_keeps_counts_enough,
+  saved_alike, saved_setup_is_valid,
 }
 
 // Adding the same whole number to all of an item's scores changes neither where it goes nor the
@@ -95,6 +96,31 @@ pub fn counts_give_the_handicaps(
   }
 
   matcher
+}
+
+// If the counts were all that had to be saved, they still are after a move. So each handicap is
+// then exactly the one that its new surplus gives.
+pub fn counts_are_enough_after_a_move(
+  edit matcher: Matcher,
+  giver: Str,
+  receiver: Str,
+  count: Size,
+) -> List<Destination> {
+  proved require matcher.are_counts_enough(), matcher.can_move(giver, receiver, count)
+  claim succeeds and every each in result { each.carried is none }
+  claim every name in matcher.names() {
+    matcher.adjusted(name, 0) == -matcher.surplus_handicap(name)
+  } by {
+    counts_give_handicap(matcher, name)
+  }
+
+  spec before = matcher
+  matcher.move(giver, receiver, count)
+  prove if count > 0 and giver != receiver { matcher.are_counts_enough() } by {
+    move_keeps_counts_enough(before, matcher, giver, receiver, count)
+  }
+
+  matcher.destinations()
 }
 
 // A paused destination gets nothing, and is owed nothing for that time. Whatever items arrive, it

@@ -75,6 +75,18 @@ test "a destination comes back from a pause with the standing that it had" (
   expect matcher.standings()[1] == before
 }
 
+test "a team that has moved items is saved as just its counts" (
+  shares: [SmallShare; 3],
+  runs: [([Points; 3], Repeats); 4],
+) {
+  team = List.filled_by(3, at => Destination { name: names[at], share: shares[at], placed: 7 })
+  var matcher = counts_give_the_handicaps(team, 5, stream_of(runs))
+  var expected = matcher.destinations()
+  expected[0].placed -= 7
+  expected[2].placed += 7
+  expect counts_are_enough_after_a_move(edit matcher, "a", "c", 7) == expected
+}
+
 test "destinations that are always eligible end near their targets" (
   shares: [SmallShare; 3],
   step: SmallStep,

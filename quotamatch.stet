@@ -125,6 +125,9 @@ pub type Matcher {
     if destination.cap is some(cap) { destination.placed <= cap }
   }
 
+  // Its starting count is some of its items, so the report's room is never negative.
+  claim every _, destination in @by_name { destination.starting_count <= destination.placed }
+
   // A name in an item's scores means the destination that was given with that name.
   claim every name, destination in @by_name { destination.name == name }
 

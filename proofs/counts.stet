@@ -53,6 +53,24 @@ proof fn one_stays_by_count(before: Matcher, after: Matcher, outcome: Outcome, n
   }
 }
 
+internal proof fn move_keeps_counts_enough(
+  before: Matcher,
+  after: Matcher,
+  giver: Str,
+  receiver: Str,
+  count: Int,
+) {
+  require before.are_counts_enough(), after.is_same_but_for_two(before, giver, receiver)
+  require after.has_moved(before, giver, receiver, count)
+  claim after.are_counts_enough()
+
+  prove after.by_name.size == before.by_name.size
+  prove before.is_by_count(before.by_name[giver]), before.is_by_count(before.by_name[receiver])
+  prove before.relief(giver) == before.rise(giver)
+  prove after.is_by_count(after.by_name[giver]) by { unfold before.rise(giver) }
+  prove after.is_by_count(after.by_name[receiver]) by { unfold before.rise(receiver) }
+}
+
 proof fn open_shares_add_up(all: [Member]) {
   require every each in all { each.is_open() }
   claim all.sum(each => each.open_share()) == all.sum(each => each.share)
