@@ -114,6 +114,8 @@ proof fn rounding_is_harmless(
   prove 0 <= rise_error < divisor
   prove 0 <= fall_error * total_share < size * total_share
   prove 0 <= fall_error < size
+
+  // Each kind of rounding adds up to far less than a point.
   prove 0 <= rise_error * placed <= 1 << 120
   prove 0 <= fall_error * share * total <= 1 << 120
   same_quotient(
