@@ -102,6 +102,17 @@ test "items beyond this matcher's pass between the starting counts, which set th
   expect report(matcher) == ["b should get 2 items, but can get at most 0"]
 }
 
+test "a team ends level, though one of eight hands a fifth of their leads to another" {
+  var matcher = team("a b c d e f g h"), leads_for_a = 0
+  for _ in 0..8_000 {
+    if send(edit matcher, 1, item_for("a b c d e f g h")) != "a" { continue }
+    leads_for_a += 1
+    if leads_for_a % 5 == 0 { matcher.move("a", "b") }
+  }
+
+  expect counts(matcher).all(count => (count - 1_000).abs() <= 1)
+}
+
 // NOTES.md asks the owner about this test and the next.
 test "a move can fill its receiver's cap, but is refused whole if it would pass it" {
   var matcher = after_items("a b", 10)
