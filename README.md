@@ -41,6 +41,7 @@ demo/main.stet is a longer example, with a cap that fills and a target that's ou
 | `out_of_reach()` | The targets that eligibility has ruled out. |
 | `destinations()` | The destinations with all that's been learned, to carry on from later. |
 | `pause`, `resume`, `set_share`, `set_cap`, `join`, `level` | Change the team while it runs. See below. |
+| `move(giver, receiver, count)` | Hands placed items to a colleague. See below. |
 | `placed`, `given_up` | Running totals of the items placed and the score given up. |
 
 ## How it balances
@@ -107,6 +108,31 @@ so if it's large, set it to 1.
 A standing's target grows only with the items placed while that destination is on duty. Each is
 divided among those on duty, full or not, by the shares then in force.
 
+## Handing items to a colleague
+If a manager reassigns items that were already placed, tell the matcher, so that later items make up
+for it. You vouch that the receiver suits them.
+```stet fragment
+matcher.move("Ana", "Ben")  // One item, from Ana to Ben.
+matcher.move("Ana", "Ben", count: 20)
+```
+The giver's count falls by that number, and the receiver's rises by it. For each item, the giver's
+handicap falls and the receiver's rises by step × average share ÷ its own share, at today's shares.
+Anyone who has items can give them, even if they're paused or full, and their handicap falls all the
+same. Nobody else's count or handicap moves, and nor do the total placed, the standings' targets or
+the score given up.
+
+A move fails with a `MoveError` for an unknown name, or more items than the giver has. Otherwise,
+moving none, or to the giver itself, changes nothing. **Any other move also fails if the receiver is
+paused, or would end over its cap,** so resume it or raise its cap first. A move that fails has
+moved nothing.
+
+The report's items stay as they are, so it still goes by who was eligible when each arrived. It can
+say that someone can get at most 3, though moves have given them 5. The giver's items from this
+matcher go first. Any more come off the count that it started with, and add to the receiver's
+starting count, and the report's room follows those counts.
+
+A move isn't a change to the team. If the counts were all that had to be saved, they still are.
+
 ## Targets that are out of reach
 `out_of_reach()` looks at who was eligible for each item so far, and returns the groups that no
 assignment could have served, whatever the scores.
@@ -128,8 +154,8 @@ small should get 100 items, but can get at most 1
 and 99 of those are small's.
 
 The report's targets allow for changes and caps. A destination's *room* is the number of the
-report's items that arrived while it was on duty, or its present cap less the count that it started
-with in this matcher, if that's less.
+report's items that arrived while it was on duty, or its present cap less its starting count, if
+that's less. The starting count is the one that it came to this matcher with, as moves have left it.
 - Each item that this matcher has seen is divided among those on duty when it arrived, by the shares
   then in force. That includes items that found every eligible destination full, but not those that
   had none on duty. A destination's parts are added up.
@@ -165,7 +191,7 @@ starting counts can add up to 2^55. Handicaps and targets are carried to 126 bin
 so all the rounding in a matcher's life is far below a millionth.
 
 Placing an item takes no longer when it fills a cap. `join` sorts the team's handicaps, and the
-other changes take the same short time in any team.
+other changes take the same short time in any team. So does a move, of any number of items.
 
 A matcher keeps a count for each different set of eligible destinations that it has seen. If the
 sets seldom repeat, that grows with the items, so rebuild a long-lived matcher now and then. In
@@ -208,17 +234,28 @@ Each of these holds for every input, in calls that don't panic.
 - `join` adds the newcomer last, on duty, with nothing placed or owed, and moves nothing else. Its
   handicap is that of someone who's open, if anyone is. That it's the middle one is only tested.
 
-**Over a stream of any length, in any order**
+**Moving items**
+- A move is refused just when the section on moves says, for a reason that's true, and then changes
+  nothing. Nor does moving none, or to the giver itself.
+- Otherwise the giver loses just the items that the receiver gains, and their handicaps and starting
+  counts move as that section says, to 126 binary places for each item. No other destination
+  changes, and nor does any share, cap, pause, target or part in the report, the total placed, the
+  score given up or the report's items.
+- No move takes a destination over its cap, or adds to the count of one that's paused.
+- If the counts were all that had to be saved, they still are, and each handicap is exactly the one
+  that its new surplus gives.
+
+**Over a stream of items of any length, in any order, with no moves among them**
 - A paused destination gets nothing, and comes back with the handicap, the target and the part in
   the report that it left with. But what a cap can't take can still raise its target in the report,
   up to its room.
 - From destinations with just counts, and until the first change or full destination, each handicap
   is exactly the one that its surplus gives, and the counts are all that's saved.
 - A favorite never gets an item that a rival could take, once its handicap is a whole point further
-  above the rival's than its lead in score. So from one change to the next, it ends at most one item
-  past that point, or else no further ahead than it began. This needs the rival to be eligible
-  whenever the favorite is, and to be open throughout. With equal shares, and until the first change
-  or full destination, that's lead ÷ step + 1 items ahead.
+  above the rival's than its lead in score. So from one change or move to the next, it ends at most
+  one item past that point, or else no further ahead than it began. This needs the rival to be
+  eligible whenever the favorite is, and to be open throughout. With equal shares, and until the
+  first change or full destination, that's lead ÷ step + 1 items ahead.
 - The destinations get their shares. Let *slack* be (spread + 1) ÷ step, where no two scores of one
   item are more than *spread* apart, and let *weight* be a destination's share ÷ the average share.
   It's over its target by less than weight × slack + 1 items, and under it by less than
@@ -243,15 +280,17 @@ Each of these holds for every input, in calls that don't panic.
 - The search inside `out_of_reach()` isn't proved. Each group and member that it finds is checked by
   a function that is, and the call panics if one is wrong.
 - Positions and totals inside `assign` and `out_of_reach()`, and counts, which stop at 2^56. A
-  `carried` that's made up by hand can overflow, if it's near 2^126.
+  `carried` that's made up by hand can overflow, if it's near 2^126. So can a handicap after
+  hundreds of moves of about 2^55 items, with the largest step and shares, and changes between them.
   `out_of_reach()` can also panic on so many sets that its search would need tens of GB.
 - A share or a step that's out of range panics where it's passed in.
 
 ## What's only tested
-- That all the rules work together through changes. A model with exact fractions is run through
-  every kind of change, on up to five destinations with shares large and small. Each choice,
-  standing and report has to agree with it, and a matcher that's saved and made again along the way
-  has to make the same choices and have the same standings.
+- That all the rules work together through changes and moves. A model with exact fractions is run
+  through moves and every kind of change, on up to five destinations with starting counts and with
+  shares large and small. Each choice, standing and report has to agree with it, and a matcher
+  that's saved and made again along the way has to make the same choices and have the same
+  standings.
 - That `out_of_reach()` misses nothing, so that an empty report means that the targets could have
   been met within the caps, and that some assignment does reach `closest`, caps aside. It's compared
   with trying every assignment of up to 20 items to four destinations, with caps, carried-over
@@ -270,7 +309,8 @@ Each of these holds for every input, in calls that don't panic.
 - That `out_of_reach()` is about as quick for territories and tiers as for sets that are drawn at
   random, with up to 4,000 destinations, and where all of those have caps.
 - That placing is about as quick while 40,000 caps fill, and that changes are about as quick after
-  half a million earlier rounds of them.
+  half a million earlier rounds of them. That moving a billion items is about as quick as moving
+  one.
 - That a destination that's given a count level with the others' gets just its share from then on.
 - The `target` in the standings as a float, the reason that a refused change gives, the wording of
   messages, and that a rebuilt matcher goes on making the same choices after its first.
