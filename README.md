@@ -203,6 +203,11 @@ half a minute.
 ## What's proved
 Each of these holds for every input, in calls that don't panic.
 
+A *target* here is the one in the standings, except in the list on the report. Turning it into the
+float that's shown is only tested. A *part* is a destination's share of the report's items, before
+caps. The report's own targets also depend on room, so a cap or a move can change them for anyone,
+even someone who's paused.
+
 **Setting up**
 - `Matcher.new` accepts every setup but those that its row in the table lists, and a refusal names a
   fault that the setup has. The matcher starts with the names, shares, caps, counts and pauses
@@ -229,7 +234,7 @@ Each of these holds for every input, in calls that don't panic.
 - A change is refused just when the list above says, and then changes nothing. Nor does setting
   what's already so.
 - A pause, a resume, a share or a cap sets just that. It moves nobody's count, handicap, target or
-  part in the report, nor the score given up or the report's items.
+  part, nor the score given up or the report's items.
 - `level` gives one destination its colleague's handicap, and moves nothing else.
 - `join` adds the newcomer last, on duty, with nothing placed or owed, and moves nothing else. Its
   handicap is that of someone who's open, if anyone is. That it's the middle one is only tested.
@@ -239,23 +244,23 @@ Each of these holds for every input, in calls that don't panic.
   nothing. Nor does moving none, or to the giver itself.
 - Otherwise the giver loses just the items that the receiver gains, and their handicaps and starting
   counts move as that section says, to 126 binary places for each item. No other destination
-  changes, and nor does any share, cap, pause, target or part in the report, the total placed, the
-  score given up or the report's items.
+  changes. Nor does any share, cap, pause, target or part, the total placed, the score given up or
+  the report's items.
 - No move takes a destination over its cap, or adds to the count of one that's paused.
 - If the counts were all that had to be saved, they still are, and each handicap is exactly the one
   that its new surplus gives.
 
-**Over a stream of items of any length, in any order, with no moves among them**
-- A paused destination gets nothing, and comes back with the handicap, the target and the part in
-  the report that it left with. But what a cap can't take can still raise its target in the report,
-  up to its room.
-- From destinations with just counts, and until the first change or full destination, each handicap
-  is exactly the one that its surplus gives, and the counts are all that's saved.
-- A favorite never gets an item that a rival could take, once its handicap is a whole point further
-  above the rival's than its lead in score. So from one change or move to the next, it ends at most
-  one item past that point, or else no further ahead than it began. This needs the rival to be
-  eligible whenever the favorite is, and to be open throughout. With equal shares, and until the
-  first change or full destination, that's lead ÷ step + 1 items ahead.
+**Over a stream of items of any length, in any order, with no changes or moves among them**
+- A paused destination gets nothing, and comes back with the handicap, the target and the part that
+  it left with. The others' handicaps may have risen meanwhile, so it can still win a long run of
+  items unless you level it.
+- In a new matcher that's given nothing `carried` and nobody paused, each handicap is exactly the
+  one that its surplus gives, and the counts are all that has to be saved, until someone is full.
+- A favorite isn't swamped. Take a rival that stays open and is eligible whenever the favorite is,
+  and let *lead* be the most that the favorite outscores it by. The favorite gets no item while its
+  handicap is lead + 1 or more above the rival's. So it ends at most one item past that point, or
+  else no further ahead than it began. If the shares are equal, nobody is paused or full, and the
+  counts are all that has to be saved, that limit is lead ÷ step + 1 items more than the rival.
 - The destinations get their shares. Let *slack* be (spread + 1) ÷ step, where no two scores of one
   item are more than *spread* apart, and let *weight* be a destination's share ÷ the average share.
   It's over its target by less than weight × slack + 1 items, and under it by less than
@@ -270,7 +275,8 @@ Each of these holds for every input, in calls that don't panic.
   each is its room, and no line is `:too_many_exclusive`. Without changes, the parts are the exact
   shares. After one, they're kept to 2^-70 of an item, and a target within 2^-33 of a whole number
   counts as that number.
-- No line asks for more than its destinations have room for.
+- No line asks for more than its destinations' room, as the report counts it. That takes off only
+  their starting counts, so a line can name someone who's now full.
 - A group or a member that's reported really is out of reach. A line's `target` is the total of its
   destinations' rounded targets, and no assignment of the tallied items gets closer to it than
   `closest`. This rests on a check that runs on every call (see below). It doesn't show that a group
