@@ -73,8 +73,7 @@ test "either side can be the bins, and both agree with a maximum flow" (
   receiver_count: NodeCount,
   seed: Int,
 ) {
-  // Most senders reach a few neighbors, which makes long routes. A few reach so many that they need
-  // a junction. The room is about what's sent, so that some groups are stuck and some aren't.
+  // Most senders reach a few neighbors, which makes long routes, and a few reach everyone.
   var rng = random.new(seed)
   most = [1, 5, 200][rng.below(3)]
   senders = List.filled_by(sender_count, _ => {
@@ -86,6 +85,30 @@ test "either side can be the bins, and both agree with a maximum flow" (
     }
   })
 
+  check_against_max_flow(senders, receiver_count, edit rng)
+}
+
+test "large sets that overlap agree with a maximum flow" (
+  sender_count: NodeCount,
+  receiver_count: NodeCount,
+  is_nested: Bool,
+  seed: Int,
+) {
+  var rng = random.new(seed)
+  most = [1, 5, 200][rng.below(3)]
+  absence = [0.0, 0.1, 0.7][rng.below(3)]
+  senders = List.filled_by(sender_count, _ => {
+    last = rng.below(receiver_count)
+    first = if is_nested { 0 } else { rng.between(0, last) }
+    range = List.filled_by(last + 1 - first, at => u32(first + at))
+    Sender { amount: rng.between(0, most), receivers: range.filter(_ => not rng.chance(absence)) }
+  })
+
+  check_against_max_flow(senders, receiver_count, edit rng)
+}
+
+// The room is about what's sent, so that some groups are stuck and some aren't.
+fn check_against_max_flow(senders: [Sender], receiver_count: NodeCount, edit rng: random.Rng) {
   average = senders.sum(sender => Int(sender.amount)).ceil_div(receiver_count)
   room = List.filled_by(receiver_count, _ => Size(rng.between(0, 2 * average)))
   expected = stuck_by_max_flow(senders, room)

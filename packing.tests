@@ -7,14 +7,14 @@ test "a surplus is passed along a chain to the only room, however far that is" {
   expect crowded == List.filled_by(300, at => at == 0 and extra == 2)
 }
 
-test "a batch that's split among all the bins doesn't give each an exit to every other" {
+test "a batch can be split among all the bins, with one entry in each" {
   everywhere = Batch { items: 1_000, bins: List.filled_by(500, at => u32(at)) }
   packing = Packing.best([everywhere], List.filled(500, Size(2)))
   expect packing.bins.all(bin => bin.surplus == 0)
-  expect packing.bins.sum(bin => bin.exits.size) == 2 * 500
+  expect packing.bins.sum(bin => bin.held_by_batch.size) == 500
 }
 
-test "a junction's spare item isn't counted" {
+test "a batch that's split among all the bins is counted to the item" {
   sizes = List.filled(40, Size(1))
   items = each(39, 40, 41)
   everywhere = Batch { items, bins: List.filled_by(40, at => u32(at)) }
