@@ -268,3 +268,17 @@ test "a refused change says what's wrong" {
   expect "{ChangeError.cap_below_count("a")}" == "a already has more items than that cap"
   expect "{ChangeError.shares_too_large}" == "the shares would add up to more than 4294967295"
 }
+
+test "beside a share in the billions, the report finds a target that's out of reach by one item" {
+  big = Destination { name: "big", share: each(1, 3, 4) * 1_000_000_000, cap: 0 }
+  for_j_alone = each(500, 501)
+  var matcher = Matcher.new([big, Destination { name: "j" }], step: 1)
+  for k in 0..1_000 {
+    matcher.join("t{k}")
+    _ = matcher.assign(item_for(if k < for_j_alone { "j" } else { "j t{k}" }))
+    matcher.pause("t{k}")
+  }
+
+  expect report(matcher).join("\n")
+    == if for_j_alone == 500 { "" } else { "j should get 500 items, but 501 can go nowhere else" }
+}
