@@ -527,6 +527,14 @@ internal fn Matcher.quotas(self) -> List<Quota> {
   claim result.size == @by_name.size
   claim every at, quota in result { @is_quota_of(quota, @by_name.values()[at]) }
 
+  // The weights are in just the same proportion as the parts, however small those are.
+  claim every at, quota in result {
+    every other_at, other in result {
+      quota.weight * @by_name.values()[other_at].account(@meters).part
+        == other.weight * @by_name.values()[at].account(@meters).part
+    }
+  }
+
   // If every item was divided by the present shares, they're the weights, and nothing is rounded.
   is_by_share = @by_name.all((_, each) => each.part_offset == Fine {})
   @by_name.map(
