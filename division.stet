@@ -2,20 +2,27 @@
 
 part proofs/full, proofs/nudge
 
-pub type Weight = i128 where it >= 0
+import big { Integer }
+import ./fine { Fine }
 
 // What the report needs to know of a destination. Without a weight, it can't have any room.
-pub data Quota { name: Text, weight: Weight, room: Size } where weight > 0 or room == 0
+pub data Quota { name: Text, weight: Fine, room: Size }
+  where weight.whole >= 0, weight != Fine {} or room == 0
 
 // Each destination's part is `items` × its weight ÷ `weights`, or its room if that's less. These
 // are the items and the weights that are left once the destinations that are held to their room are
 // out.
-pub data Division { items: Size, weights: Weight }
+pub data Division { items: Size, weights: Fine } where weights.whole >= 0
 
 // A weight may have been rounded, which mustn't tip a whole target over to the next item. So a part
 // that's within one tick of a whole number counts as that number. Plain shares add up to less than
 // 2^32, so their parts are never that close unless they're whole.
-const ticks_per_item: i128 = 1 << 33
+//
+// That covers the rounding only if it's small beside each weight, since what a cap can't take may
+// scale the others up billions of times. What's owed of an item is at least 2^-32, and is rounded
+// by less than 2^-126. So a weight is off by under 2^-94 of itself, and a part of 2^56 items by
+// under 2^-38. The weights have to keep all their bits for that.
+const ticks_per_item = 1 << 33
 
 pub fn divide(total: Size, quotas: [Quota]) -> Division {
   claim result.is_of(total, quotas)
@@ -25,7 +32,7 @@ pub fn divide(total: Size, quotas: [Quota]) -> Division {
 
   // Nobody is held in the first round. Each later one about halves either the weights that are left
   // or the items that don't fit, so there are only dozens, however many caps there are.
-  var division = Division { items: 0, weights: 1 }
+  var division = Division { items: 0, weights: Fine { whole: 1 } }
   loop {
     held_items = quotas.sum(each => if division.holds(each) { i128(each.room) } else { 0 })
     next = Division {
@@ -39,49 +46,49 @@ pub fn divide(total: Size, quotas: [Quota]) -> Division {
 }
 
 // Whether there are more items than all of the destinations have room for.
-pub fn Division.is_team_full(self) -> Bool { @weights == 0 and @items > 0 }
+pub fn Division.is_team_full(self) -> Bool { @weights == Fine {} and @items > 0 }
 
 // The destination's part, in whole items.
 pub fn Division.target(self, quota: Quota, rounding: Round) -> Size {
   claim if rounding == :floor { result == @low(quota) }
   claim if rounding == :ceiling { result == @high(quota) }
 
-  if @holds(quota) or @weights == 0 { return quota.room }
-  exact = (@items * ticks_per_item).mul_div(quota.weight, @weights, rounding)
-  if exact is some(ticks) and 0 <= ticks <= quota.room * ticks_per_item {
-    prove if rounding == :floor { @low(quota) == (ticks + 1) / ticks_per_item } by {
-      nudges_ticks(@items * quota.weight, @weights, ticks)
-    }
-
-    prove if rounding == :ceiling {
-      @high(quota) == (ticks + ticks_per_item - 2) / ticks_per_item
-    } by {
-      nudges_ticks(-@items * quota.weight, @weights, -ticks)
-    }
-
-    nudge = if rounding == :floor { 1 } else { ticks_per_item - 2 }
-    return Size((ticks + nudge) / ticks_per_item)
+  if @holds(quota) or @weights == Fine {} { return quota.room }
+  scaled_part = quota.weight.times(@items).big_units()
+  weights = @weights.big_units()
+  prove weights.value() > 0
+  items = if rounding == :floor {
+    round_down(scaled_part, weights)
+  } else {
+    round_down(scaled_part.neg(), weights).neg()
   }
 
+  if items.to_int() is some(count) and 0 <= count <= quota.room { return count }
   panic("a part that isn't held is within its room")
+}
+
+// The ratio, rounded down from one tick above it.
+fn round_down(numerator: Integer, denominator: Integer) -> Integer {
+  proved require denominator.value() > 0
+  claim result.value() == nudged_down(numerator.value(), denominator.value())
+
+  nudged = numerator.mul_int(ticks_per_item).add(denominator)
+  (nudged.div_rem_floor(denominator.mul_int(ticks_per_item)) else panic("it's positive")).quotient
 }
 
 // Whether the destination's part would be more than its room.
 fn Division.holds(self, quota: Quota) -> Bool {
   claim result == @overfills(quota)
 
-  if @weights == 0 { return @items > 0 and quota.weight > 0 }
-  part = i128(@items).mul_div(quota.weight, @weights, :ceiling) else return true
-  part > quota.room
+  quota.weight.times(@items) > @weights.times(quota.room)
 }
 
-fn Division.free_weights(self, quotas: [Quota]) -> Weight {
-  claim result == quotas.sum(each => if @overfills(each) { 0 } else { each.weight })
+fn Division.free_weights(self, quotas: [Quota]) -> Fine {
+  claim result.units() == quotas.sum(each => if @overfills(each) { 0 } else { each.weight.units() })
 
-  var weights: Weight = 0
+  var weights = Fine {}
   for each in quotas {
-    if @holds(each) { continue }
-    weights = weights.checked_add(each.weight) else panic("the weights fit in 128 bits")
+    if not @holds(each) { weights = weights.plus(each.weight) }
   }
 
   weights
@@ -93,7 +100,8 @@ fn Division.free_weights(self, quotas: [Quota]) -> Weight {
 // there are no others, then the team is full, and those items are left over.
 pub spec fn Division.is_of(self, total: Int, quotas: [Quota]) -> Bool {
   @items == total - quotas.sum(each => if @overfills(each) { each.room } else { 0 })
-    and @weights == quotas.sum(each => if @overfills(each) { 0 } else { each.weight })
+    and @weights.units()
+      == quotas.sum(each => if @overfills(each) { 0 } else { each.weight.units() })
 }
 
 pub spec fn is_too_many(total: Int, quotas: [Quota]) -> Bool {
@@ -101,19 +109,19 @@ pub spec fn is_too_many(total: Int, quotas: [Quota]) -> Bool {
 }
 
 pub spec fn Division.overfills(self, quota: Quota) -> Bool {
-  @items * quota.weight > quota.room * @weights
+  @items * quota.weight.units() > quota.room * @weights.units()
 }
 
 // The destination's target, rounded down from 2^-33 above its part.
 pub spec fn Division.low(self, quota: Quota) -> Int {
-  if @overfills(quota) or @weights == 0 { return quota.room }
-  nudged_down(@items * quota.weight, @weights)
+  if @overfills(quota) or @weights.units() == 0 { return quota.room }
+  nudged_down(@items * quota.weight.units(), @weights.units())
 }
 
 // The destination's target, rounded up from 2^-33 below its part.
 pub spec fn Division.high(self, quota: Quota) -> Int {
-  if @overfills(quota) or @weights == 0 { return quota.room }
-  -nudged_down(-@items * quota.weight, @weights)
+  if @overfills(quota) or @weights.units() == 0 { return quota.room }
+  -nudged_down(-@items * quota.weight.units(), @weights.units())
 }
 
 pub spec fn nudged_down(numerator: Int, denominator: Int) -> Int {

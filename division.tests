@@ -1,3 +1,4 @@
+import ./fine { one }
 import ./proved { plain_quotas }
 import ./quotamatch { Destination, max_total_share }
 
@@ -55,9 +56,16 @@ test "a part that misses a whole number by the least that shares can is still ro
 
 test "weights that were rounded don't tip a whole target over" {
   quotas = [
-    Quota { name: "a", weight: (1 << 80) + each(-1, 1), room: 30 },
-    Quota { name: "b", weight: 1 << 81, room: 30 },
-    Quota { name: "never on duty", weight: 0, room: 0 },
+    Quota {
+      name: "a",
+      weight: each(
+        Fine { whole: 1_023, fraction: one - (1 << 56) },
+        Fine { whole: 1_024, fraction: 1 << 56 },
+      ),
+      room: 30,
+    },
+    Quota { name: "b", weight: Fine { whole: 2_048 }, room: 30 },
+    Quota { name: "never on duty", weight: Fine {}, room: 0 },
   ]
 
   rounding: Round = each(:floor, :ceiling)

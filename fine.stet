@@ -58,8 +58,15 @@ pub fn Fine.times(self, count: Size) -> Fine {
 
 // The nearest float. Adding the two parts as floats would round twice, and could miss it.
 pub fn Fine.to_float(self) -> F64 {
-  units = Integer.from_i128(@whole).shl(126).add(Integer.from_i128(@fraction))
-  units.divide_to_float(Integer.from_i128(one)) else panic("an i128 is far below the largest float")
+  @big_units().divide_to_float(Integer.from_i128(one))
+    else panic("an i128 is far below the largest float")
+}
+
+// The number in units of 2^-126, for arithmetic that a Fine is too small for.
+pub fn Fine.big_units(self) -> Integer {
+  claim result.value() == @units()
+
+  Integer.from_i128(@whole).shl(126).add(Integer.from_i128(@fraction))
 }
 
 // Moves one from `fraction` to the whole part, if it has that much.

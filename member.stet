@@ -3,7 +3,7 @@
 // An item moves the whole team, but visiting everyone would make placing slow. So whatever they all
 // get goes on a meter, and each member keeps only its offset from that meter.
 
-import ./division { Quota, Weight }
+import ./division { Quota }
 import ./fine { Fine, units_above, units_below }
 import ./quotamatch { Carried, Destination, Share, Step }
 
@@ -101,7 +101,7 @@ pub fn Member.target(self, meters: Meters) -> Fine {
 }
 
 // What it's owed of the items that the report counts, before caps.
-fn Member.part(self, meters: Meters) -> Fine {
+pub fn Member.part(self, meters: Meters) -> Fine {
   claim result.units() == @account(meters).part
 
   @part_offset.plus(meters.counted_per_share.times(@duty_share()))
@@ -138,16 +138,7 @@ fn Member.set_offsets(
   @on_duty_offset = items_on_duty - if @is_paused { 0 } else { meters.counted }
 }
 
-// Its part in units of 2^-70, so that all the parts together fit in 128 bits.
-pub fn Member.weight(self, meters: Meters) -> Weight {
-  claim result == @account(meters).part.floor_div(1 << 56)
-
-  part = @part(meters)
-  items = Size.of(part.whole) else panic("a part is some of the items")
-  i128(items) * (1 << 70) + part.fraction / (1 << 56)
-}
-
-pub fn Member.quota(self, weight: Weight, meters: Meters) -> Quota {
+pub fn Member.quota(self, weight: Fine, meters: Meters) -> Quota {
   claim result.name == @name and result.weight == weight and result.room == @room(meters)
 
   var room = @items_on_duty(meters)
@@ -155,7 +146,8 @@ pub fn Member.quota(self, weight: Weight, meters: Meters) -> Quota {
     room = min(room, Size.of(cap - @starting_count) else panic("it has its starting count"))
   }
 
-  if weight == 0 and room > 0 { panic("whoever was on duty for an item has a part of it") }
+  if weight < Fine {} { panic("a part is some of the items") }
+  if weight == Fine {} and room > 0 { panic("whoever was on duty for an item has a part of it") }
   Quota { name: @name, weight, room }
 }
 

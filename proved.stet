@@ -1,5 +1,6 @@
 // Laws about several calls. This file is only here for its proofs, and users can't import it.
 import ./division { Division, Quota, divide }
+import ./fine { Fine }
 import ./quotamatch {
   Destination, Matcher, OutOfReach, Step, is_valid_setup, Outcome, Scores, higher_is_within_lead,
   is_rivaled, one_more_stays_close, starts_balanced, stays_balanced, balanced_is_near_target,
@@ -327,7 +328,7 @@ pub fn no_assignment_beats_the_report(
 pub fn plain_quotas(destinations: [Destination], total: Size) -> List<Quota> {
   destinations.map(each => Quota {
     name: each.name,
-    weight: each.share,
+    weight: Fine { whole: each.share },
     room: if each.cap is some(cap) { min(cap - each.placed, total) } else { total },
   })
 }

@@ -7,7 +7,7 @@
 
 pub module
 
-part changes, moves, proofs/counts, proofs/saving, proofs/lead, proofs/targets
+part changes, moves, proofs/counts, proofs/saving, proofs/lead, proofs/targets, proofs/weights
 
 import ./division { Quota, divide, is_too_many }
 import ./fine { units_above, units_below }
@@ -530,16 +530,18 @@ internal fn Matcher.quotas(self) -> List<Quota> {
   // The weights are in just the same proportion as the parts, however small those are.
   claim every at, quota in result {
     every other_at, other in result {
-      quota.weight * @by_name.values()[other_at].account(@meters).part
-        == other.weight * @by_name.values()[at].account(@meters).part
+      quota.weight.units() * @by_name.values()[other_at].account(@meters).part
+        == other.weight.units() * @by_name.values()[at].account(@meters).part
     }
+  } by {
+    weights_follow_parts(self, quota, @by_name.values()[at], other, @by_name.values()[other_at])
   }
 
   // If every item was divided by the present shares, they're the weights, and nothing is rounded.
   is_by_share = @by_name.all((_, each) => each.part_offset == Fine {})
   @by_name.map(
     (_, each) => each.quota(
-      if is_by_share { each.duty_share() } else { each.weight(@meters) },
+      if is_by_share { Fine { whole: each.duty_share() } } else { each.part(@meters) },
       @meters,
     )
   )
@@ -691,16 +693,12 @@ pub spec fn Matcher.is_by_share(self) -> Bool {
   every _, each in @by_name { each.part_offset.units() == 0 }
 }
 
-// The weights are in proportion to the destinations' parts, to within 2^-70 of an item.
+// The weight is the destination's part, or its share if the parts are in proportion to those.
 internal spec fn Matcher.is_quota_of(self, quota: Quota, each: Member) -> Bool {
   quota.name == each.name
     and quota.room == each.room(@meters)
-    and quota.weight
-      == if @is_by_share() {
-        Int(each.duty_share())
-      } else {
-        each.account(@meters).part.floor_div(1 << 56)
-      }
+    and quota.weight.units()
+      == if @is_by_share() { each.duty_share() * (1 << 126) } else { each.account(@meters).part }
 }
 
 // Whether the rule puts `name` at least as high as `other`.

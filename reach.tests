@@ -1,4 +1,4 @@
-import ./quotamatch { Destination, Matcher, Scores, UnknownDestination }
+import ./quotamatch { Destination, Fine, Matcher, Scores, UnknownDestination }
 
 // Each destination is named by a letter. A batch is the eligible letters and a number of items.
 fn report(shares: [Int], batches: [(Str, Int)]) -> List<OutOfReach> {
@@ -442,7 +442,12 @@ test "a report on billions of items is exact to the item" {
   counts[[0]] = Size(half + extra)
   counts[[0, 1]] = Size(half - extra)
   tally = Tally { counts, total: Size(2 * half) }
-  found = tally.out_of_reach(["a", "b"].map(name => Quota { name, weight: 1, room: tally.total }))
+  found = tally.out_of_reach(["a", "b"].map(name => Quota {
+    name,
+    weight: Fine { whole: 1 },
+    room: tally.total,
+  }))
+
   expect lines(found)
     == if extra == 0 {
       List<Text>()
