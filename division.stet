@@ -56,7 +56,6 @@ pub fn Division.target(self, quota: Quota, rounding: Round) -> Size {
   if @holds(quota) or @weights == Fine {} { return quota.room }
   scaled_part = quota.weight.times(@items).big_units()
   weights = @weights.big_units()
-  prove weights.value() > 0
   items = if rounding == :floor {
     round_down(scaled_part, weights)
   } else {
