@@ -1,12 +1,7 @@
 # Notes
 
 ## Open questions
-- May a move take its receiver past its cap? The ticket doesn't list that as a refusal, but hard
-  caps are never exceeded (rule 2). So the move is refused whole, and the caller can raise the cap
-  first.
-- May a move go to someone who's paused? The ticket doesn't list that either, but a paused
-  destination gets nothing (rule 11). So it's refused, and the caller can resume them, move the
-  items and pause them again.
+None.
 
 ## Rules that must always hold
 1. An item goes to the eligible destination with room that has the highest adjusted score. It's

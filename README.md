@@ -67,7 +67,8 @@ step keeps closer to the targets, which matters if there are few items, and give
 
 A destination that's paused, full or seldom eligible still counts in the average share. If its share
 is large, the others act as if the step were larger, and give up more score. Beside an idle share of
-28, two shares of 1 act as if it were ten times as large.
+28, two shares of 1 act as if it were ten times as large. If its share is small, they act as if the
+step were smaller, and a favorite gets further ahead.
 
 The score *given up* is how much higher the best eligible destination with room scored. A better one
 that was full doesn't count, since the cap cost that score and balance didn't.
@@ -93,17 +94,37 @@ the count, or shares that total more than the limit below. Then nothing has chan
 if you set what's already so.
 
 A newcomer starts with the middle handicap of the open destinations, or of all if none is open. Of
-two middle ones, it takes the higher. **Where regions share no items, that's only a guess, and so is
-a returner's old handicap, so level them with a colleague in their region.**
+two middle ones, it takes the higher.
+
+**After a join, a return or a lifted cap, level that person with a colleague who takes the same kind
+of items and was open all along.**
 ```stet fragment
+// Ana takes the same kind of leads as these three, and has never been paused or full.
 matcher.join("Eve", share: 50)
 matcher.level("Eve", colleague: "Ana")
+
+matcher.resume("Cy")
+matcher.level("Cy", colleague: "Ana")
+
+matcher.set_cap("Ben", none)
+matcher.level("Ben", colleague: "Ana")
 ```
+Otherwise they can be flooded, and win nearly every item that they're eligible for, hundreds in a
+row. Or they can get none for as long. That's because handicaps drift in any team where some are
+eligible more often than others. The handicap of someone who's paused or full is left behind, and
+the middle one may belong to someone with other work. The matcher can't know who their peers are.
+
 A destination that's on duty but left out of the scores builds up a shortfall, and then wins nearly
 all that it can until it has caught up. Pause it instead, or level it to write the shortfall off.
 
-Someone who leaves is paused for good. Their share still counts in the average and toward the limit,
-so if it's large, set it to 1.
+Someone who leaves is paused for good. Their share still counts in the average and toward the limit.
+**Move their items first. Then leave their share alone, unless it's far above their colleagues', in
+which case lower it to a typical one.** Don't make it tiny:
+- Small idle shares weaken the balancing, as large ones strengthen it. Take two shares of 50, a step
+  of 1 and a favorite that leads by 30 points. Beside twenty leavers with shares of 50, they split
+  1,000 items 515 to 485. If the leavers' shares are 1, it's 638 to 362.
+- A move is priced at the giver's present share. If that was just cut from 50 to 1, handing on 100
+  items can lower their handicap by thousands, and they'd be flooded if they came back.
 
 A standing's target grows only with the items placed while that destination is on duty. Each is
 divided among those on duty, full or not, by the shares then in force.
@@ -129,7 +150,8 @@ moved nothing.
 The report's items stay as they are, so it still goes by who was eligible when each arrived. It can
 say that someone can get at most 3, though moves have given them 5. The giver's items from this
 matcher go first. Any more come off the count that it started with, and add to the receiver's
-starting count, and the report's room follows those counts.
+starting count, and the report's room follows those counts. So moving items back doesn't always
+restore the starting counts, and the report may differ afterward.
 
 A move isn't a change to the team. If the counts were all that had to be saved, they still are.
 
@@ -169,7 +191,13 @@ So with equal shares and 900 leads, Ana's cap of 50 gives her a target of 50, an
 each. She's short even alone only if she was eligible for fewer than 50.
 
 What a cap can't take may raise a paused destination's target in the report, but only up to the
-number of items that arrived while it was on duty. Its handicap and standing don't move.
+number of items that arrived while it was on duty. Its handicap and standing don't move. That limit
+holds for each destination alone, and not for a group. So a cap's overflow can make a whole shift
+seem short, though every item was scored for everyone. Lowering the capped share to match the cap
+avoids that.
+
+An unplaced item that's sent again counts twice in the report. If you might send one again,
+`preview` it first, and only `assign` it once it would be placed.
 
 The standings' targets don't allow for caps, and are of the items placed, including carried-over
 ones. So after a cap fills or a rebuild, either can show a miss that the other doesn't.
@@ -183,7 +211,7 @@ Until the first change or full destination, the counts hold all that's been lear
 don't, each destination also has its handicap and target in `carried`, and keeps those whatever
 step, shares or others it's given with. One that's given with just a count starts with the handicap
 that its surplus gives, and with its plain share of all the counts as its target. So to add someone
-or change a share without a flood, make the matcher first, and then make the change.
+or change a share, make the matcher first, and then make the change as described above.
 
 ## Size and limits
 A score can be any Int. The step, and the total of the shares, can be from 1 to 2^32 - 1, and the

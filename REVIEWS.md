@@ -35,28 +35,13 @@ machines. Placing the items took half a second. It grows quickly with the team:
 
 With 4,000 destinations in only 1,000 tiers, 4,000 items took under a second.
 
-### For the owner to decide
-These follow the rules as they're written, but could hurt a user. The step is 6, shares are 1 and
-scores are 0, unless others are given.
+### Settled by the owner
+None of these changed any behavior. README.md gives each, and tests/ has the examples.
 
-1. **A returner can be flooded, even in a team with no separate regions.** Take the demo's team,
-   step and scores, without the cap. Dee is seldom eligible, so the others' handicaps keep rising,
-   and a paused one's is left behind. After 5,000 leads, pause Cy for 10,000. Cy then gets 457 of
-   the next 500, or 140 if levelled with Ben. README.md advises levelling a returner only where
-   regions share no items. Should it advise that always, or should a pause keep one's place?
-2. **A move that's undone can still change the report.** a starts with 10 and has a cap of 10, b has
-   a cap of 20, and c has none. Ten items arrive for b alone and ten for c alone, and the report is
-   empty. Move 8 from a to b, and then 8 back. The standings are as they were, but the report has
-   three lines, such as "a should get 6 items, but can get at most 0", though a is full. The
-   starting counts are now 2 and 8. Should there be a way to undo a mistaken move?
-3. **A leaver's share prices the items that they hand on.** a, b and c have shares of 50 and 100
-   items each, and the step is 1. Pause c, set its share to 1 as README.md advises, and move its 100
-   to a. Its handicap falls to -3,367, where its old share would give -100. If c does come back, at
-   a share of 50, it takes 3,367 items in a row. Should README.md say to move the items first?
-4. **A reassignment to someone who's full or paused can't be recorded.** These are the two open
-   questions in NOTES.md. With 5 items each and a cap of 5 on b, moving 1 from a to b is refused,
-   and so it is if b is paused. The ticket lists neither refusal. If the manager has already handed
-   the lead over, the counts stay wrong until the caller lifts the cap or pause and tries again.
+1. **A returner can be flooded, even in a team with no separate regions.** Always level them.
+2. **A move that's undone can still change the report.** That's a limit.
+3. **A leaver's share prices the items that they hand on.** Move their items first.
+4. **A reassignment to someone who's full or paused can't be recorded.** It's still refused.
 
 ## 2027-01-09, at 5ba99b3
 A second look at the same code, where the first didn't go. Two bugs, both in the report: its time
@@ -110,25 +95,12 @@ share is 1,000, a million or a billion.
 
 **What it did.** The report was empty. So it was with a share of 4,000,000,000.
 
-### For the owner to decide
-These follow the rules as they're written, but could hurt a user. The step is 1, shares are 1 and
-scores are 0, unless others are given.
+### Settled by the owner
+None of these changed any behavior. README.md gives each, and tests/ has the examples.
 
-1. **An unplaced item that's sent again counts twice in the report.** a has a cap of 5, and b has
-   none. Ten items arrive for a alone and ten for b alone, so five are unplaced. Remove a's cap, and
-   the report is empty. Send those five again, and both have their target of 10, but the report now
-   says "b should get 12 items, but can get at most 10" and "a should get 13 items, but 15 can go
-   nowhere else". Should README.md say to `preview` first if an item may be sent again?
-2. **A newcomer, or someone whose cap is lifted, can be flooded too.** The first review found this
-   of a returner. a and b are eligible for every item, and x, y and z each for 5%, with random
-   scores from 0 to 100. After 5,000 items, n joins, eligible like a and b. It gets 883 of the next
-   1,000, and a and b get none. In the demo, remove Cy's cap after 15,000 leads, and Cy gets 468 of
-   the next 500. Should README.md advise levelling after every join or lifted cap?
-3. **Setting leavers' shares to 1 weakens the balancing for everyone.** a and b have shares of 50,
-   and a leads by 30 points. Of 1,000 items, they get 515 and 485. Beside 20 leavers whose shares
-   were set to 1, as README.md advises, they get 638 and 362. README.md warns only of a large idle
-   share. Should leavers be left out of the average share?
-4. **The report can blame eligibility though every item was scored for everyone.** Of a, b, c, d and
-   e, the last two have caps of 50. After 100 items a and b leave, and 10,000 more arrive. Both had
-   just their standings' target of 20, but the report says "a + b should get 116 items, but can get
-   at most 100". The ticket's limit holds for each alone. Should it hold for a group as well?
+1. **An unplaced item that's sent again counts twice in the report.** Preview it first.
+2. **A newcomer, or someone whose cap is lifted, can be flooded too.** Always level them.
+3. **Setting leavers' shares to 1 weakens the balancing for everyone.** Leave a leaver's share
+   alone, or lower it to a typical one if it's far above that.
+4. **The report can blame eligibility though every item was scored for everyone.** The limit of the
+   items that arrived on duty is for each destination alone. Lower a capped share to match its cap.

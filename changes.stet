@@ -31,7 +31,8 @@ pub fn Matcher.pause(edit self, name: Str) fails ChangeError {
   @amend(Member { ..@member(name), is_paused: true })
 }
 
-// Puts a destination back on duty, with the handicap that it had.
+// Puts a destination back on duty, with the handicap that it had. Its colleagues' may have moved
+// far from that, so `level` it next.
 pub fn Matcher.resume(edit self, name: Str) fails ChangeError {
   claim fails == not (old self).knows(name)
   claim if fails {
@@ -56,7 +57,8 @@ pub fn Matcher.set_share(edit self, name: Str, share: Share) fails ChangeError {
   @amend(Member { ..@member(name), share })
 }
 
-// A cap of none removes it. A cap counts all that the destination has.
+// A cap of none removes it. A cap counts all that the destination has. After lifting one, `level`
+// the destination, since its handicap stands still while it's full.
 pub fn Matcher.set_cap(edit self, name: Str, cap: Size?) fails ChangeError {
   claim succeeds
     == ((old @by_name).get(name) is some(was) and not (cap is some(most) and most < was.placed))
@@ -70,7 +72,7 @@ pub fn Matcher.set_cap(edit self, name: Str, cap: Size?) fails ChangeError {
 }
 
 // Adds a destination at the end, on duty, with a count of 0. It starts with the middle handicap,
-// which is only a guess if the team has regions that share no items. Then use `level` too.
+// which is only a guess, so `level` it next.
 pub fn Matcher.join(edit self, name: Str, share: Share = 1, cap: Size? = none) fails ChangeError {
   claim fails == ((old self).knows(name) or old @total_share + share >= 1 << 32)
   claim if fails { identical(self, old self) }
@@ -107,7 +109,8 @@ pub fn Matcher.join(edit self, name: Str, share: Share = 1, cap: Size? = none) f
   @by_name[name] = newcomer
 }
 
-// Gives a destination its colleague's handicap, which writes off an old shortfall.
+// Gives a destination its colleague's handicap, which writes off an old shortfall. Choose a
+// colleague who takes the same kind of items, and was open all along.
 pub fn Matcher.level(edit self, name: Str, colleague: Str) fails ChangeError {
   claim succeeds == ((old self).knows(name) and (old self).knows(colleague))
   claim if fails or (old self).account(name).handicap == (old self).account(colleague).handicap {

@@ -113,7 +113,6 @@ test "a team ends level, though one of eight hands a fifth of their leads to ano
   expect counts(matcher).all(count => (count - 1_000).abs() <= 1)
 }
 
-// NOTES.md asks the owner about this test and the next.
 test "a move can fill its receiver's cap, but is refused whole if it would pass it" {
   var matcher = after_items("a b", 10)
   matcher.set_cap("b", 7)
