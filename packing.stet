@@ -79,7 +79,7 @@ fn Packing.best(take batches: List<Batch>, sizes: [Size]) -> Packing {
 }
 
 // Puts each batch whole into its emptiest bin.
-fn Packing.unload(edit self, batches: [Batch]) {
+fn Packing.unload(edit self, take batches: List<Batch>) {
   // A batch can fill the bins that later ones need, so those with the fewest bins go first, and
   // otherwise the order is random. The answer is the same in any order, so this only saves time.
   var order = List<(u32, Size, Size)>(), rng = random.new(0)
