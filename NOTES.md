@@ -14,9 +14,10 @@ None.
    number of items ahead between one change or move and the next.
 6. The score reported as given up is what the item really lost to balancing.
 7. A target is reported as out of reach only if no assignment could have met it. If nothing is
-   reported, some assignment within the caps could have met them all, leaving items unplaced only if
-   the whole team is full. The caps and starting counts are those that now stand, and an item is
-   eligible only for those that it was scored for, wherever it was moved later.
+   reported, some assignment within the caps could have met them all, whatever the shares, leaving
+   items unplaced only if the whole team is full. The caps and starting counts are those that now
+   stand, and an item is eligible only for those that it was scored for, wherever it was moved
+   later.
 8. The report never says that anyone should get more than their cap has room for, or more than
    arrived while they were on duty.
 9. A destination that's out of reach even alone always has a line of its own. In a team that's
@@ -32,6 +33,8 @@ None.
 14. A move loses no item and makes none, and happens whole or not at all.
 15. A move touches no count or handicap but the giver's and the receiver's. It leaves the total
     placed, the standings' targets, the score given up and the report's items as they are.
+16. The report's memory stays in proportion to the team and the different sets seen, however they
+    overlap.
 
 ## Other rules
 - A cap counts all that a destination has, and isn't paced. Giving items away makes room again.

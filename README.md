@@ -224,9 +224,12 @@ other changes take the same short time in any team. So does a move, of any numbe
 A matcher keeps a count for each different set of eligible destinations that it has seen. If the
 sets seldom repeat, that grows with the items, so rebuild a long-lived matcher now and then. In
 bench/main.stet, a million items each have their own set of 10 out of 1,000 destinations. Placing
-them takes about a second and 100 MB, and `out_of_reach()` then takes 4 seconds and 400 MB more.
-It takes about as long if the sets are territories or tiers. With 100,000 destinations, it can take
-half a minute.
+them takes about a second and 100 MB, and `out_of_reach()` then takes 2 seconds and 400 MB more.
+It can take twice as long if the sets are territories. With 100,000 destinations and a few million
+sets, it can take ten seconds.
+
+The report's memory is in proportion to the team and the sizes of the different sets, however they
+overlap. With 4,000 nested tiers, or peer review among 3,000, it takes under a second and 300 MB.
 
 ## What's proved
 Each of these holds for every input, in calls that don't panic.
@@ -301,8 +304,8 @@ even someone who's paused.
 - Before it's rounded, each target is the same multiple of the destination's part, or its room if
   that's less. They add up to the tallied items, unless the team has no room for that many. Then
   each is its room, and no line is `:too_many_exclusive`. Without changes, the parts are the exact
-  shares. After one, they're kept to 2^-70 of an item, and a target within 2^-33 of a whole number
-  counts as that number.
+  shares. After one, they're used with all of their 126 binary places, and a target within 2^-33 of
+  a whole number counts as that number. That this covers the parts' rounding is only tested.
 - No line asks for more than its destinations' room, as the report counts it. That takes off only
   their starting counts, so a line can name someone who's now full.
 - A group or a member that's reported really is out of reach. A line's `target` is the total of its
@@ -331,6 +334,8 @@ even someone who's paused.
   counts and refused items, and with trying every group of eight destinations, with caps and up to
   2,400 items. Its search is also compared with the graph package's maximum flow, on up to 100
   destinations, and it finds each of a dozen groups that were planted among 289.
+- That the report is exact to the item beside a share of any size that has no room, while up to
+  2,000 others take turns on duty.
 - That each destination that's out of reach even alone has just one line of its own, in the right
   place. That's compared with counting its items by hand, in those teams of four and eight.
 - That shares come close to their targets on random streams in which eligibility varies, and that
@@ -342,9 +347,13 @@ even someone who's paused.
   the share belongs to a destination that fills early, the loss can be six points for each item.
 - That `out_of_reach()` is about as quick for territories and tiers as for sets that are drawn at
   random, with up to 4,000 destinations, and where all of those have caps.
+- That its time and memory stay in proportion where large sets overlap, as tiers, skills, ranges or
+  peer review, among 1,200 destinations. For tiers and peer review among up to 4,000, it has to take
+  under 5 seconds and 2 GB.
 - That placing is about as quick while 40,000 caps fill, and that changes are about as quick after
   half a million earlier rounds of them. That moving a billion items is about as quick as moving
   one.
 - That a destination that's given a count level with the others' gets just its share from then on.
+- What the advice on levelling and on leavers does, in a few examples.
 - The `target` in the standings as a float, the reason that a refused change gives, the wording of
   messages, and that a rebuilt matcher goes on making the same choices after its first.

@@ -1,7 +1,8 @@
 # Reviews
 
 ## 2027-01-09, at f219f2a
-One bug, in the report's time and memory. No wrong answer, panic or lost item was seen.
+One bug, in the report's time and memory. No wrong answer, panic or lost item was seen. The bug has
+since been fixed, and test/report_size.stet has its input.
 
 ### What was tried
 - About 14,000 random runs from a caller of my own, against a separate model with exact fractions
@@ -46,7 +47,8 @@ None of these changed any behavior. README.md gives each, and tests/ has the exa
 ## 2027-01-09, at 5ba99b3
 A second look at the same code, where the first didn't go. Two bugs, both in the report: its time
 and memory on another kind of input, and a line that's missed with a share in the billions. No wrong
-placement, panic or lost item was seen.
+placement, panic or lost item was seen. Both bugs have since been fixed, and their inputs are in
+test/report_size.stet and tests/changes.tests.
 
 ### What was tried
 - The report's time where each item has many eligible destinations, in teams of 200 to 3,000:
@@ -77,7 +79,7 @@ as it neared 15 GB. With more items, it's quick again:
 | 2,000 | 120,000 | 1.6 s, 0.6 GB | 2.1 s, 0.7 GB |
 | 3,000 | 30,000 | stopped after 35 s, near 15 GB | 1.6 s, 1.1 GB |
 
-There are no tiers here, so try any cure for the first review's bug on this too. That one is still
+There are no tiers here, so try any cure for the first review's bug on this too. That one was still
 open, and also shows in a smaller team. With 1,000 tiers, 50,000 items of random tiers, and each
 destination left out of a tenth of them, it took 26 s and 2.4 GB.
 
