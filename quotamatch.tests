@@ -1,32 +1,17 @@
 import random
-
-fn equal_shares(names: List<Text>, step: Step = 1) -> Matcher {
-  Matcher.new(names.map(name => Destination { name }), step)
-}
-
-fn counts(matcher: Matcher) -> List<Int> { matcher.destinations().map(each => Int(each.placed)) }
-
-fn send(edit matcher: Matcher, scores: List<(Text, Int)>) -> Text {
-  match matcher.assign(Map.of_pairs(scores)) {
-    :placed(placement) => placement.destination
-    :unplaced(reason) => reason.name
-  }
-}
+import ./tests/helpers { after_a_fills_its_cap, counts, handicaps, item_for, send, team }
 
 test "an item goes to its best eligible destination" {
-  var matcher = equal_shares(["a", "b", "c"])
-  expect send(edit matcher, [("a", 1), ("b", 9), ("c", 5)]) == "b"
-  expect send(edit matcher, [("a", -9), ("c", -5)]) == "c"
-  expect send(edit matcher, []) == "none_eligible"
+  var matcher = team("a b c", step: 1)
+  expect send(edit matcher, 1, Scores.of_pairs([("a", 1), ("b", 9), ("c", 5)])) == "b"
+  expect send(edit matcher, 1, Scores.of_pairs([("a", -9), ("c", -5)])) == "c"
+  expect send(edit matcher, 1, item_for("")) == "none_eligible"
   expect counts(matcher) == [0, 1, 1]
 }
 
 test "a tie goes to the first name, however the scores are listed" {
-  var matcher = equal_shares(["b", "a"])
-  expect send(
-    edit matcher,
-    if each(true, false) { [("a", 5), ("b", 5)] } else { [("b", 5), ("a", 5)] },
-  ) == "a"
+  var matcher = team("b a", step: 1)
+  expect send(edit matcher, 1, item_for(each("a b", "b a"))) == "a"
 }
 
 test "a full destination is passed over, however well it scores" {
@@ -39,14 +24,14 @@ test "a full destination is passed over, however well it scores" {
     step: 1,
   )
 
-  sent = List.filled_by(4, _ => send(edit matcher, [("a", 900), ("b", 1), ("c", 999)]))
-  expect sent == ["a", "a", "b", "all_full"]
+  item = Scores.of_pairs([("a", 900), ("b", 1), ("c", 999)])
+  expect send(edit matcher, 4, item) == "a a b all_full"
 }
 
 test "an item that names an unknown destination is refused, and changes nothing" {
-  var matcher = equal_shares(["a"])
+  var matcher = team("a", step: 1)
   before = matcher
-  expect send(edit matcher, [("a", 9), ("z", 1)]) fails UnknownDestination { name: "z" }
+  expect send(edit matcher, 1, item_for("a z")) fails UnknownDestination { name: "z" }
   expect matcher == before
 }
 
@@ -83,13 +68,13 @@ test "the starting counts can add up to 2^55, and no more" {
   ) fails :counts_too_large
 
   // The limit is only on where a matcher starts.
-  expect send(edit matcher, [("b", 0)]) == "b" and matcher.placed == most + 1
+  expect send(edit matcher, 1, item_for("b")) == "b" and matcher.placed == most + 1
 }
 
 test "a destination can start at its cap, and no higher" {
   cap: Size = each(0, 1, 1_000)
   var matcher = Matcher.new([Destination { name: "a", cap, placed: cap }], step: 1)
-  expect send(edit matcher, [("a", 0)]) == "all_full"
+  expect send(edit matcher, 1, item_for("a")) == "all_full"
   expect Matcher.new([Destination { name: "a", cap, placed: cap + 1 }], step: 1) fails :over_cap(
     "a"
   )
@@ -104,9 +89,9 @@ test "a share or a step can be from 1 to 2^32 - 1" {
 }
 
 test "names that differ only in case are two destinations" {
-  var matcher = equal_shares(["Ana", "ana"])
-  expect send(edit matcher, [("ana", 0)]) == "ana" and counts(matcher) == [0, 1]
-  expect send(edit matcher, [("ANA", 0)]) fails UnknownDestination { name: "ANA" }
+  var matcher = team("Ana ana", step: 1)
+  expect send(edit matcher, 1, item_for("ana")) == "ana" and counts(matcher) == [0, 1]
+  expect send(edit matcher, 1, item_for("ANA")) fails UnknownDestination { name: "ANA" }
 }
 
 test "a refusal says what's wrong" {
@@ -120,11 +105,11 @@ test "a refusal says what's wrong" {
 }
 
 test "a favorite wins until its handicap outweighs its lead" {
-  var matcher = equal_shares(["a", "b"], step: 10)
-  sent = List.filled_by(6, _ => send(edit matcher, [("a", 80), ("b", 60)]))
+  var matcher = team("a b", step: 10)
+  sent = send(edit matcher, 6, Scores.of_pairs([("a", 80), ("b", 60)]))
 
   // The third item is a tie at 70, which goes to the higher score.
-  expect sent == ["a", "a", "a", "b", "a", "b"]
+  expect sent == "a a a b a b"
   expect matcher.handicap("a") == 10 and matcher.handicap("b") == -10
   expect matcher.handicap("z") is none
 }
@@ -132,10 +117,10 @@ test "a favorite wins until its handicap outweighs its lead" {
 test "a favorite gets exactly as far ahead as the proved limit, and no further" {
   lead = each(0, 1, 29, 30, 31)
   step = each(1, 7, 30)
-  var matcher = equal_shares(["a", "b", "c"], step), furthest = 0
+  var matcher = team("a b c", step), furthest = 0
   for at in 0..200 {
-    _ = send(edit matcher, [("a", lead), ("b", 0)])
-    if at % 3 == 0 { _ = send(edit matcher, [("c", 0)]) }
+    _ = send(edit matcher, 1, Scores.of_pairs([("a", lead), ("b", 0)]))
+    if at % 3 == 0 { _ = send(edit matcher, 1, item_for("c")) }
     furthest = max(furthest, counts(matcher)[0] - counts(matcher)[1])
   }
 
@@ -154,7 +139,8 @@ test "the destinations get their shares, though the smallest is the favorite" {
   )
 
   for _ in 0..20_000 {
-    _ = send(edit matcher, [("a", 40 + rng.below(60)), ("b", rng.below(80)), ("c", rng.below(60))])
+    item = Scores.of_pairs([("a", 40 + rng.below(60)), ("b", rng.below(80)), ("c", rng.below(60))])
+    _ = matcher.assign(item)
   }
 
   for at, target in [2_000, 6_000, 12_000] { expect (counts(matcher)[at] - target).abs() <= 50 }
@@ -170,20 +156,13 @@ test "what a full destination can't take is spread in proportion to the other sh
     step: 1,
   )
 
-  for _ in 0..1000 { _ = send(edit matcher, [("a", 0), ("b", 0), ("c", 0)]) }
+  _ = send(edit matcher, 1000, item_for("a b c"))
   expect counts(matcher) == [200, 800, 0]
 }
 
-fn handicaps(matcher: Matcher) -> List<i128> { matcher.standings().map(each => each.handicap) }
-
 test "a full destination's handicap stands still, and the others share the fall" {
-  var matcher = Matcher.new(
-    [Destination { name: "a", cap: 2 }, Destination { name: "b" }, Destination { name: "c" }],
-    step: 6,
-  )
-
-  for _ in 0..66 { _ = send(edit matcher, [("a", 0), ("b", 0), ("c", 0)]) }
-  expect counts(matcher) == [2, 32, 32] and handicaps(matcher) == [4, -2, -2]
+  matcher = after_a_fills_its_cap()
+  expect handicaps(matcher) == [4, -2, -2]
   expect Matcher.new(matcher.destinations(), step: 6).standings() == matcher.standings()
 }
 
@@ -197,7 +176,8 @@ test "the most extreme scores, shares and counts are exact" {
   )
 
   expect matcher.handicap("a") == i128(1 << 55) * 0xffff_ffff * 0x7fff_ffff
-  expect send(edit matcher, [("a", Int.max_value()), ("b", Int.min_value())]) == "b"
+  item = Scores.of_pairs([("a", Int.max_value()), ("b", Int.min_value())])
+  expect send(edit matcher, 1, item) == "b"
   expect matcher.given_up == i128(Int.max_value()) - Int.min_value()
 }
 
@@ -221,10 +201,10 @@ fn best_in_hindsight(items: [(Int, Int)], count: Size) -> Int {
 }
 
 test "balancing costs little more than it would with every item known in advance" {
-  var rng = random.new(each(1..=5)), matcher = equal_shares(["a", "b"]), total = 0
+  var rng = random.new(each(1..=5)), matcher = team("a b", step: 1), total = 0
   items = List.filled_by(10_000, _ => (30 + rng.below(70), rng.below(70)))
   for (a, b) in items {
-    total += if send(edit matcher, [("a", a), ("b", b)]) == "a" { a } else { b }
+    total += if send(edit matcher, 1, Scores.of_pairs([("a", a), ("b", b)])) == "a" { a } else { b }
   }
 
   expect total + matcher.given_up == items.sum(((a, b)) => max(a, b))
@@ -295,10 +275,10 @@ test "a matcher that's rebuilt from its destinations carries on as if it had nev
 }
 
 test "a destination that was away is favored until it has caught up" {
-  var matcher = equal_shares(["a", "b"])
-  for _ in 0..100 { _ = send(edit matcher, [("a", 0)]) }
-  for _ in 0..100 { expect send(edit matcher, [("a", 0), ("b", 0)]) == "b" }
-  for _ in 0..100 { _ = send(edit matcher, [("a", 0), ("b", 0)]) }
+  var matcher = team("a b", step: 1)
+  _ = send(edit matcher, 100, item_for("a"))
+  expect send(edit matcher, 100, item_for("a b")).words().all(winner => winner == "b")
+  _ = send(edit matcher, 100, item_for("a b"))
   expect counts(matcher) == [150, 150]
 }
 
@@ -331,7 +311,7 @@ test "a destination that's added with a head start doesn't take items that it's 
   others = [Destination { name: "a", placed: 10_000 }, Destination { name: "b", placed: 10_000 }]
   newcomer = Destination { name: "new", placed: head_start(others, 1) }
   var matcher = Matcher.new(others + [newcomer], step: 1)
-  for _ in 0..200 { _ = send(edit matcher, [("a", 100), ("b", 100), ("new", 0)]) }
+  _ = send(edit matcher, 200, Scores.of_pairs([("a", 100), ("b", 100), ("new", 0)]))
   expect counts(matcher)[2] - newcomer.placed == 0
 }
 
@@ -364,7 +344,8 @@ test "a large share that's never used makes the step larger for the others" (
   var crowded = Matcher.new(pair + [Destination { name: "idle", share: 28, cap: 0 }], step: 1)
   var alone = Matcher.new(pair, step: 10)
   for (a, b) in items {
-    expect send(edit crowded, [("a", a), ("b", b)]) == send(edit alone, [("a", a), ("b", b)])
+    item = Scores.of_pairs([("a", a), ("b", b)])
+    expect send(edit crowded, 1, item) == send(edit alone, 1, item)
   }
 }
 
@@ -376,24 +357,24 @@ test "until a destination is full, the counts give the standings and are all tha
   step: Step,
   items: List<[Points?; 3]>,
 ) {
-  var team = List.filled_by(3, at => Destination {
+  var expected = List.filled_by(3, at => Destination {
     name: three_names[at],
     share: starts[at].0,
     placed: starts[at].1,
   })
 
-  var matcher = Matcher.new(team, step)
-  total_share = team.sum(each => Int(each.share))
+  var matcher = Matcher.new(expected, step)
+  total_share = expected.sum(each => Int(each.share))
   for item in items {
     if matcher.assign(scores_of(item)) is :placed(to) {
-      for edit each in team {
+      for edit each in expected {
         if each.name == to.destination { each.placed += 1 }
       }
     }
 
-    expect matcher.destinations() == team
+    expect matcher.destinations() == expected
     for at, standing in matcher.standings() {
-      share = team[at].share
+      share = expected[at].share
       surplus = i128(standing.placed) * total_share - i128(matcher.placed) * share
       expect standing.handicap == (surplus * step).floor_div(3 * share)
       expect standing.target == F64(matcher.placed) * F64(share) / F64(total_share)

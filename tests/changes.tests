@@ -4,7 +4,7 @@ import quotamatch {
   ChangeError, Destination, Matcher, OutOfReach, Problem, Scores, Standing, max_total_share,
 }
 import random
-import ./helpers { counts, handicaps, item_for, report, send, targets, team }
+import ./helpers { after_a_fills_its_cap, counts, handicaps, item_for, report, send, targets, team }
 
 fn item_scoring(a: Int, b: Int, c: Int) -> Scores {
   Scores.of_pairs([("a", a), ("b", b), ("c", c)])
@@ -92,14 +92,7 @@ test "levelling writes off a shortfall, and changes nothing else" {
 }
 
 test "removing a cap that has long been full doesn't flood its destination" {
-  var matcher = Matcher.new(
-    [Destination { name: "a", cap: 2 }, Destination { name: "b" }, Destination { name: "c" }],
-    step: 6,
-  )
-
-  _ = send(edit matcher, 66, item_for("a b c"))
-  expect counts(matcher) == [2, 32, 32] and handicaps(matcher) == [4, -2, -2]
-
+  var matcher = after_a_fills_its_cap()
   before = matcher
   expect matcher.set_cap("a", 1) fails :cap_below_count("a")
   expect matcher == before

@@ -1,8 +1,9 @@
-// What the tests of changes and of moves share.
-import quotamatch { Destination, Matcher, Scores }
+// What the tests that use a whole matcher share. Names are written with spaces between them.
+import quotamatch { Destination, Matcher, Scores, Step }
 
-pub fn team(names: Str) -> Matcher {
-  Matcher.new(names.words().map(name => Destination { name }), step: 6)
+// A team with shares of 1 and no caps.
+pub fn team(names: Str, step: Step = 6) -> Matcher {
+  Matcher.new(names.words().map(name => Destination { name }), step)
 }
 
 // An item that scores 0 for each of these names.
@@ -16,6 +17,18 @@ pub fn send(edit matcher: Matcher, count: Size, scores: Scores) -> Text {
       :unplaced(reason) => Text(reason.name)
     })
     .join(" ")
+}
+
+// a, b and c after 66 items for all of them, where a has a cap of 2.
+pub fn after_a_fills_its_cap() -> Matcher {
+  var matcher = Matcher.new(
+    [Destination { name: "a", cap: 2 }, Destination { name: "b" }, Destination { name: "c" }],
+    step: 6,
+  )
+
+  _ = send(edit matcher, 66, item_for("a b c"))
+  expect counts(matcher) == [2, 32, 32] and handicaps(matcher) == [4, -2, -2]
+  matcher
 }
 
 pub fn counts(matcher: Matcher) -> List<Int> { matcher.standings().map(each => Int(each.placed)) }

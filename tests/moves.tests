@@ -1,7 +1,7 @@
 // The cases from the ticket on handing items to a colleague. The step is 6 and the shares are 1,
 // unless others are given.
 import quotamatch { Destination, Matcher, MoveError, Scores, max_total_share }
-import ./helpers { counts, handicaps, item_for, report, send, targets, team }
+import ./helpers { after_a_fills_its_cap, counts, handicaps, item_for, report, send, targets, team }
 
 fn after_items(names: Str, count: Size) -> Matcher {
   var matcher = team(names)
@@ -61,13 +61,7 @@ test "a move that's refused, of none or to the giver changes nothing" {
 }
 
 test "a full giver has room again" {
-  var matcher = Matcher.new(
-    [Destination { name: "a", cap: 2 }, Destination { name: "b" }, Destination { name: "c" }],
-    step: 6,
-  )
-
-  _ = send(edit matcher, 66, item_for("a b c"))
-  expect counts(matcher) == [2, 32, 32] and handicaps(matcher) == [4, -2, -2]
+  var matcher = after_a_fills_its_cap()
   matcher.move("a", "b")
   expect counts(matcher) == [1, 33, 32] and handicaps(matcher) == [-2, 4, -2]
   expect send(edit matcher, 4, item_for("a b c")) == "a c b c"
