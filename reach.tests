@@ -1,64 +1,53 @@
 import ./quotamatch { Destination, Fine, Matcher, Scores, UnknownDestination }
+import ./tests/helpers { equal_shares, item_for, report, send }
 
-// Each destination is named by a letter. A batch is the eligible letters and a number of items.
-fn report(shares: [Int], batches: [(Str, Int)]) -> List<OutOfReach> {
-  report_for(
-    List.filled_by(shares.size, at => Destination { name: letter(at), share: shares[at] }),
-    batches,
-  )
-}
-
-fn report_for(team: [Destination], batches: [(Str, Int)]) -> List<OutOfReach> {
+// Each arrival is the eligible names, with spaces between them, and a number of such items.
+fn matcher_after(team: [Destination], arrivals: [(Str, Int)], favorite: Text? = none) -> Matcher {
   var matcher = Matcher.new(team, step: 1)
-  for (letters, count) in batches {
-    scores = Map.of(letters.char_list(), name => ("{name}", 0))
-    for _ in 0..count { _ = matcher.assign(scores) }
+  for (names, count) in arrivals {
+    var scores = item_for(names)
+    if favorite is some(name) and scores.has(name) { scores[name] = 99 }
+    _ = send(edit matcher, count, scores)
   }
 
-  matcher.out_of_reach()
+  matcher
 }
 
-fn letter(position: Int) -> Text { "abcdefgh"[position..position + 1] }
-
-fn lines(found: [OutOfReach]) -> List<Text> { found.map(each => "{each}") }
+// The report has to be the same whichever items come first, and whoever scores best.
+fn report_in_any_order(team: [Destination], arrivals: [(Str, Int)]) -> List<Text> {
+  ordered = if each(true, false) { copy arrivals } else { arrivals.reversed() }
+  report(matcher_after(team, ordered, favorite: team[each(0..team.size)].name))
+}
 
 test "nothing is out of reach before any item, or because of rounding" {
-  expect report([1, 1, 1], [("abc", each(0..10))]).is_empty()
-  expect report([1, 1, 1], [("a", 1), ("", 50)]).is_empty()
+  expect report(matcher_after(equal_shares("a b c"), [("a b c", each(0..10))])).is_empty()
+  expect report(matcher_after(equal_shares("a b c"), [("a", 1), ("", 50)])).is_empty()
 }
 
 test "a destination that's seldom eligible can't get its share" {
-  expect lines(report([1, 2, 2], [("abc", 10), ("bc", 90)])) == [
+  team = [
+    Destination { name: "a" },
+    Destination { name: "b", share: 2 },
+    Destination { name: "c", share: 2 },
+  ]
+
+  expect report_in_any_order(team, [("a b c", 10), ("b c", 90)]) == [
     "a should get 20 items, but can get at most 10",
     "b + c should get 80 items, but 90 can go nowhere else",
   ]
 }
 
 test "two destinations that could each meet their target can't both" {
-  found = report([1, 1, 1, 1], [("ab", 15), ("ba", 15), ("cd", 70)])
-  expect found == [
+  matcher = matcher_after(equal_shares("a b c d"), [("a b", 15), ("b a", 15), ("c d", 70)])
+  expect matcher.out_of_reach() == [
     OutOfReach { problem: :too_few_eligible, destinations: ["a", "b"], target: 50, closest: 30 },
     OutOfReach { problem: :too_many_exclusive, destinations: ["c", "d"], target: 50, closest: 70 },
   ]
 }
 
 test "a target comes back within reach when the items change" {
-  expect report([1, 1], [("a", 10)]).size == 2
-  expect report([1, 1], [("a", 10), ("ab", 10)]).is_empty()
-}
-
-// A batch is the eligible names, with spaces between them, and a number of items. The report has to
-// be the same whichever batch comes first, and whoever scores best.
-fn lines_for(team: [Destination], batches: [(Str, Int)]) -> List<Text> {
-  var matcher = Matcher.new(team, step: 1)
-  favorite = team[each(0..team.size)].name
-  ordered = if each(true, false) { copy batches } else { batches.reversed() }
-  for (names, count) in ordered {
-    scores = Map.of(names.words().list(), name => ("{name}", if name == favorite { 99 } else { 0 }))
-    for _ in 0..count { _ = matcher.assign(scores) }
-  }
-
-  lines(matcher.out_of_reach())
+  expect report_in_any_order(equal_shares("a b"), [("a", 10)]).size == 2
+  expect report_in_any_order(equal_shares("a b"), [("a", 10), ("a b", 10)]).is_empty()
 }
 
 const with_part_timer: List<Destination> = [
@@ -68,11 +57,11 @@ const with_part_timer: List<Destination> = [
 ]
 
 test "someone who's eligible for enough to fill their cap isn't reported" {
-  expect lines_for(with_part_timer, [("Ana Ben Cy", 100), ("Ben Cy", 800)]).is_empty()
+  expect report_in_any_order(with_part_timer, [("Ana Ben Cy", 100), ("Ben Cy", 800)]).is_empty()
 }
 
 test "someone who can't fill their cap is short of the cap, and the others share the rest" {
-  expect lines_for(with_part_timer, [("Ana Ben Cy", 30), ("Ben Cy", 871)]) == [
+  expect report_in_any_order(with_part_timer, [("Ana Ben Cy", 30), ("Ben Cy", 871)]) == [
     "Ana should get 50 items, but can get at most 30",
     "Ben + Cy should get 852 items, but 871 can go nowhere else",
   ]
@@ -84,16 +73,16 @@ const capped_pair: List<Destination> = [
 ]
 
 test "a team that's simply full isn't reported" {
-  expect lines_for(capped_pair, [("a b", 200), ("a", 900)]).is_empty()
+  expect report_in_any_order(capped_pair, [("a b", 200), ("a", 900)]).is_empty()
 }
 
 test "with more items than the team has room for, only a cap that can't be filled is reported" {
-  expect lines_for(capped_pair, [("a b", 40), ("a", 900)])
+  expect report_in_any_order(capped_pair, [("a b", 40), ("a", 900)])
     == ["b should get 100 items, but can get at most 40"]
 }
 
 test "a team with just enough room for the items isn't simply full" {
-  expect lines_for(capped_pair, [("a b", 40), ("a", 160)]) == [
+  expect report_in_any_order(capped_pair, [("a b", 40), ("a", 160)]) == [
     "b should get 100 items, but can get at most 40",
     "a should get 100 items, but 160 can go nowhere else",
   ]
@@ -106,7 +95,7 @@ test "a starting count uses up room, and what's left over can fill another cap" 
     Destination { name: "c" },
   ]
 
-  expect lines_for(team, [("a b", 55), ("a b c", 45)]) == [
+  expect report_in_any_order(team, [("a b", 55), ("a b c", 45)]) == [
     "c should get 50 items, but can get at most 45",
     "a + b should get 50 items, but 55 can go nowhere else",
   ]
@@ -118,11 +107,11 @@ const one_capped: List<Destination> = [
 ]
 
 test "eligibility isn't blamed for a cap" {
-  expect lines_for(one_capped, [("a b", 200)]).is_empty()
+  expect report_in_any_order(one_capped, [("a b", 200)]).is_empty()
 }
 
 test "items that only a full destination was eligible for are reported" {
-  expect lines_for(one_capped, [("a", 100), ("b", 100)]) == [
+  expect report_in_any_order(one_capped, [("a", 100), ("b", 100)]) == [
     "b should get 190 items, but can get at most 100",
     "a should get 10 items, but 100 can go nowhere else",
   ]
@@ -135,7 +124,7 @@ test "a member that's eligible for too few even alone gets its own line" {
     Destination { name: "rest", share: 45 },
   ]
 
-  expect lines_for(team, [("small big rest", 1), ("big rest", 449), ("rest", 550)]) == [
+  expect report_in_any_order(team, [("small big rest", 1), ("big rest", 449), ("rest", 550)]) == [
     "small + big should get 550 items, but can get at most 450",
     "small should get 100 items, but can get at most 1",
     "rest should get 450 items, but 550 can go nowhere else",
@@ -143,8 +132,8 @@ test "a member that's eligible for too few even alone gets its own line" {
 }
 
 test "a member that has too many even alone gets its own line" {
-  team = ["a", "b", "c"].map(name => Destination { name })
-  expect lines_for(team, [("a", 40), ("a b", 40), ("a b c", 10)]) == [
+  team = equal_shares("a b c")
+  expect report_in_any_order(team, [("a", 40), ("a b", 40), ("a b c", 10)]) == [
     "c should get 30 items, but can get at most 10",
     "a + b should get 60 items, but 80 can go nowhere else",
     "a should get 30 items, but 40 can go nowhere else",
@@ -152,8 +141,8 @@ test "a member that has too many even alone gets its own line" {
 }
 
 test "members' lines follow their group's, in the order that the destinations were given" {
-  team = ["d", "c", "b", "a"].map(name => Destination { name })
-  expect lines_for(team, [("a", 50), ("b", 40), ("a b", 1), ("c d", 2), ("c", 7)]) == [
+  team = equal_shares("d c b a")
+  expect report_in_any_order(team, [("a", 50), ("b", 40), ("a b", 1), ("c d", 2), ("c", 7)]) == [
     "d + c should get 50 items, but can get at most 9",
     "d should get 25 items, but can get at most 2",
     "c should get 25 items, but can get at most 9",
@@ -193,13 +182,12 @@ fn targets_by_hand(team: [Destination], total: Int) -> Targets {
 }
 
 // A line for each destination that's out of reach even alone, in the order that they were given.
-fn alone_by_hand(team: [Destination], batches: [(Str, Int)]) -> List<OutOfReach> {
-  targets = targets_by_hand(team, batches.sum(((_, count)) => count))
+fn alone_by_hand(team: [Destination], arrivals: [(Str, Int)]) -> List<OutOfReach> {
+  targets = targets_by_hand(team, arrivals.sum(((_, count)) => count))
   var alone = List<OutOfReach>()
   for at, each in team {
-    eligible =
-      batches.sum(((letters, count)) => if letters.contains(each.name) { count } else { 0 })
-    exclusive = batches.sum(((letters, count)) => if letters == each.name { count } else { 0 })
+    eligible = arrivals.sum(((names, count)) => if names.contains(each.name) { count } else { 0 })
+    exclusive = arrivals.sum(((names, count)) => if names == each.name { count } else { 0 })
     if eligible < targets.low[at] {
       alone.push(OutOfReach {
         problem: :too_few_eligible,
@@ -234,12 +222,15 @@ fn groups_in(found: [OutOfReach]) -> List<OutOfReach> {
 }
 
 // Whoever is out of reach alone has just one line, and a group is followed by just its members'.
-fn check_members(found: [OutOfReach], team: [Destination], batches: [(Str, Int)]) {
-  alone = alone_by_hand(team, batches)
+fn check_members(found: [OutOfReach], team: [Destination], arrivals: [(Str, Int)]) {
+  alone = alone_by_hand(team, arrivals)
   expect alone.all(line => found.count(each => each == line) == 1)
   expect found
     == groups_in(found).flat_map(group => [group] + alone.filter(line => is_member_of(line, group)))
 }
+
+// In the generated tests, each destination is named by a letter.
+fn letter(position: Int) -> Text { "abcdefgh"[position..position + 1] }
 
 // The counts that the destinations could end up with, found by trying every assignment.
 fn possible_counts(size: Size, items: [Text]) -> Set<List<Int>> {
@@ -270,7 +261,7 @@ const positions: List<Int> = [0, 1, 2, 3]
 fn is_member(subset: Int, at: Int) -> Bool { ((subset >> at) & 1) == 1 }
 
 fn letters_of(subset: Int) -> Text {
-  positions.filter(at => is_member(subset, at)).map(letter).join("")
+  positions.filter(at => is_member(subset, at)).map(letter).join(" ")
 }
 
 // Each of the items is the letters that were eligible for it.
@@ -315,11 +306,12 @@ fn check_against_every_assignment(found: [OutOfReach], team: [Destination], item
 
 test "the report agrees with trying every assignment" (
   shares: [SmallShare; 4],
-  batches: [(Subset, Repeats); 5],
+  bursts: [(Subset, Repeats); 5],
 ) {
-  items = batches.flat_map(((subset, repeats)) => List.filled(repeats, letters_of(subset)))
+  items = bursts.flat_map(((subset, repeats)) => List.filled(repeats, letters_of(subset)))
   team = positions.map(at => Destination { name: letter(at), share: shares[at] })
-  check_against_every_assignment(report_for(team, items.map(item => (item[..], 1))), team, items)
+  found = matcher_after(team, items.map(item => (item[..], 1))).out_of_reach()
+  check_against_every_assignment(found, team, items)
 }
 
 type SmallCount = Int where 0 <= it <= 3
@@ -328,10 +320,11 @@ type SmallRoom = Int where 0 <= it <= 6
 // `room` is how far the cap is above the count that's carried over.
 data Start { share: SmallShare, carried_over: SmallCount, room: SmallRoom? }
 
-// What else happens before each item of a batch.
+// What else happens before each item of a burst.
 type Extra = nothing | preview | refused_item | empty_item | report
 
-data Batch {
+// The same item, several times over.
+data Burst {
   subset: Subset,
   repeats: Repeats,
   favorite: SmallCount,
@@ -347,25 +340,25 @@ fn team_from(starts: [Start; 4]) -> List<Destination> {
   })
 }
 
-fn Batch.scores(self) -> Scores {
-  var names = letters_of(@subset).char_list().map(name => "{name}")
+fn Burst.scores(self) -> Scores {
+  var names = letters_of(@subset).words().map(name => "{name}")
   if @is_reversed { names.reverse() }
   Map.of(names, name => (name, if name == letter(@favorite) { 9 } else { 0 }))
 }
 
 test "the report allows for caps and starting counts, but not for scores or refused items" (
   starts: [Start; 4],
-  batches: [Batch; 5],
+  bursts: [Burst; 5],
 ) {
   team = team_from(starts)
   var matcher = Matcher.new(team, step: 1), items = List<Text>()
-  for batch in batches {
-    for _ in 0..batch.repeats {
-      match batch.extra {
+  for burst in bursts {
+    for _ in 0..burst.repeats {
+      match burst.extra {
         :nothing => {}
-        :preview => _ = matcher.preview(batch.scores())
+        :preview => _ = matcher.preview(burst.scores())
         :refused_item => {
-          var scores = batch.scores()
+          var scores = burst.scores()
           scores["z"] = 0
           expect matcher.assign(scores) fails UnknownDestination { name: "z" }
         }
@@ -373,8 +366,8 @@ test "the report allows for caps and starting counts, but not for scores or refu
         :report => _ = matcher.out_of_reach()
       }
 
-      _ = matcher.assign(batch.scores())
-      items.push(letters_of(batch.subset))
+      _ = matcher.assign(burst.scores())
+      items.push(letters_of(burst.subset))
     }
   }
 
@@ -393,14 +386,14 @@ test "the report agrees with trying every group of eight destinations" (
   shares: [WideShare; 8],
   capped: Capped,
   caps: [(Bool, ManyRepeats); 8],
-  batches: [(WideSubset, WideSubset, ManyRepeats); 12],
+  bursts: [(WideSubset, WideSubset, ManyRepeats); 12],
 ) {
   // Two masks make small sets, which are the ones that form separate bottlenecks.
-  sets = batches
+  sets = bursts
     .map(((subset, mask, repeats)) => (subset & mask, Int(repeats)))
     .filter(((set, _)) => set != 0)
   all = List.filled_by(8, at => Int(at))
-  names = sets.map(((set, _)) => all.filter(at => is_member(set, at)).map(letter).join(""))
+  names = sets.map(((set, _)) => all.filter(at => is_member(set, at)).map(letter).join(" "))
   team = all.map(at => Destination {
     name: letter(at),
     share: shares[at],
@@ -408,7 +401,7 @@ test "the report agrees with trying every group of eight destinations" (
   })
 
   arrivals = List.filled_by(sets.size, at => (names[at][..], sets[at].1))
-  found = report_for(team, arrivals)
+  found = matcher_after(team, arrivals).out_of_reach()
   check_members(found, team, arrivals)
 
   targets = targets_by_hand(team, sets.sum(((_, count)) => count))
@@ -448,7 +441,7 @@ test "a report on billions of items is exact to the item" {
     room: tally.total,
   }))
 
-  expect lines(found)
+  expect found.map(line => "{line}")
     == if extra == 0 {
       List<Text>()
     } else {
@@ -461,27 +454,24 @@ test "a report on billions of items is exact to the item" {
 
 test "an item whose destinations were all full is in the report, though it isn't in the standings" {
   var matcher = Matcher.new([Destination { name: "a", cap: 0 }, Destination { name: "b" }], step: 1)
-  for _ in 0..10 {
-    expect matcher.assign(Map.of_pairs([("a", 0)])) == :unplaced(:all_full)
-  }
+  for _ in 0..10 { expect matcher.assign(item_for("a")) == :unplaced(:all_full) }
 
   expect matcher.standings().all(standing => standing.target == 0.0)
-  expect lines(matcher.out_of_reach()) == [
+  expect report(matcher) == [
     "b should get 10 items, but can get at most 0",
     "a should get 0 items, but 10 can go nowhere else",
   ]
 }
 
 test "a rebuilt matcher reports only on the items that it has seen itself" {
-  var matcher = Matcher.new([Destination { name: "a" }, Destination { name: "b" }], step: 1)
-  for _ in 0..10 { _ = matcher.assign(Map.of_pairs([("a", 0)])) }
+  var matcher = matcher_after(equal_shares("a b"), [("a", 10)])
   matcher = Matcher.new(matcher.destinations(), step: 1)
   expect matcher.out_of_reach().is_empty()
 
   // These even up the counts, but by themselves they couldn't have been shared.
-  for _ in 0..10 { _ = matcher.assign(Map.of_pairs([("b", 0)])) }
+  _ = send(edit matcher, 10, item_for("b"))
   expect matcher.standings().all(standing => F64(standing.placed) == standing.target)
-  expect lines(matcher.out_of_reach()) == [
+  expect report(matcher) == [
     "a should get 5 items, but can get at most 0",
     "b should get 5 items, but 10 can go nowhere else",
   ]
@@ -494,7 +484,7 @@ test "a set of destinations is stored once, however the scores are listed" {
 }
 
 test "both numbers in a line are written the same way" {
-  expect lines(report([1, 1], [("a", 3_000), ("b", 1_000)])) == [
+  expect report_in_any_order(equal_shares("a b"), [("a", 3_000), ("b", 1_000)]) == [
     "b should get 2,000 items, but can get at most 1,000",
     "a should get 2,000 items, but 3,000 can go nowhere else",
   ]

@@ -1,10 +1,12 @@
 // What the tests that use a whole matcher share. Names are written with spaces between them.
 import quotamatch { Destination, Matcher, Scores, Step }
 
-// A team with shares of 1 and no caps.
-pub fn team(names: Str, step: Step = 6) -> Matcher {
-  Matcher.new(names.words().map(name => Destination { name }), step)
+// Destinations with shares of 1 and no caps.
+pub fn equal_shares(names: Str) -> List<Destination> {
+  names.words().map(name => Destination { name })
 }
+
+pub fn team(names: Str, step: Step = 6) -> Matcher { Matcher.new(equal_shares(names), step) }
 
 // An item that scores 0 for each of these names.
 pub fn item_for(names: Str) -> Scores { Map.of(names.words().list(), name => ("{name}", 0)) }
