@@ -78,7 +78,8 @@ fn Packing.best(take batches: List<Batch>, sizes: [Size]) -> Packing {
   }
 }
 
-// Puts each batch whole into its emptiest bin.
+// Puts each batch whole into its emptiest bin. It only reads the batches, but takes them so that
+// they're freed before the search begins, which lowers the report's peak memory.
 fn Packing.unload(edit self, take batches: List<Batch>) {
   // A batch can fill the bins that later ones need, so those with the fewest bins go first, and
   // otherwise the order is random. The answer is the same in any order, so this only saves time.

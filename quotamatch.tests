@@ -302,22 +302,23 @@ test "twenty uneven destinations get their shares, when each is eligible only ha
   }
 }
 
-// The count to start a destination with, so that it doesn't have to catch up.
-fn head_start(others: [Destination], share: Share) -> Size {
+// The starting count at which a destination is neither ahead of the others nor behind them. This is
+// for testing how `Matcher.new` reads counts. The way to add someone to a team is `join`.
+fn even_count(others: [Destination], share: Share) -> Size {
   share * others.sum(each => each.placed) / others.sum(each => each.share)
 }
 
-test "a destination that's added with a head start doesn't take items that it's the worst for" {
+test "a destination whose starting count is even doesn't take items that it's the worst for" {
   others = [Destination { name: "a", placed: 10_000 }, Destination { name: "b", placed: 10_000 }]
-  newcomer = Destination { name: "new", placed: head_start(others, 1) }
-  var matcher = Matcher.new(others + [newcomer], step: 1)
-  _ = send(edit matcher, 200, Scores.of_pairs([("a", 100), ("b", 100), ("new", 0)]))
-  expect counts(matcher)[2] - newcomer.placed == 0
+  even = Destination { name: "even", placed: even_count(others, 1) }
+  var matcher = Matcher.new(others + [even], step: 1)
+  _ = send(edit matcher, 200, Scores.of_pairs([("a", 100), ("b", 100), ("even", 0)]))
+  expect counts(matcher)[2] - even.placed == 0
 }
 
 type Rounds = Int where 0 <= it <= 1_000_000
 
-test "a destination with a head start gets just its share of the next items" (
+test "a destination whose starting count is even gets just its share of the next items" (
   shares: [SmallShare; 4],
   rounds: Rounds,
   full_count: SmallCount,
@@ -329,11 +330,11 @@ test "a destination with a head start gets just its share of the next items" (
   })
 
   full = Destination { name: "full", share: shares[2], cap: full_count, placed: full_count }
-  newcomer = Destination { name: "new", share: shares[3], placed: head_start(others, shares[3]) }
-  var matcher = Matcher.new(others + [full, newcomer], step: 100)
+  even = Destination { name: "even", share: shares[3], placed: even_count(others, shares[3]) }
+  var matcher = Matcher.new(others + [full, even], step: 100)
   scores = Map.of(matcher.destinations(), each => (each.name, 0))
   for _ in 0..10 * (shares[0] + shares[1] + shares[3]) { _ = matcher.assign(scores) }
-  expect counts(matcher)[3] - newcomer.placed == 10 * shares[3]
+  expect counts(matcher)[3] - even.placed == 10 * shares[3]
 }
 
 test "a large share that's never used makes the step larger for the others" (

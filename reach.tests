@@ -1,4 +1,5 @@
-import ./quotamatch { Destination, Fine, Matcher, Scores, UnknownDestination }
+import random
+import ./quotamatch { Destination, Fine, Matcher, Scores, UnknownDestination, max_total_share }
 import ./tests/helpers { equal_shares, item_for, report, send }
 
 // Each arrival is the eligible names, with spaces between them, and a number of such items.
@@ -450,6 +451,77 @@ test "a report on billions of items is exact to the item" {
         "a should get 5,000,000,000 items, but 5,000,000,001 can go nowhere else",
       ]
     }
+}
+
+test "beside a share in the billions, the report finds a target that's out of reach by one item" {
+  big = Destination { name: "big", share: each(1, 3, 4) * 1_000_000_000, cap: 0 }
+  for_j_alone = each(500, 501)
+  var matcher = Matcher.new([big, Destination { name: "j" }], step: 1)
+  for k in 0..1_000 {
+    matcher.join("t{k}")
+    _ = matcher.assign(item_for(if k < for_j_alone { "j" } else { "j t{k}" }))
+    matcher.pause("t{k}")
+  }
+
+  expect report(matcher).join("\n")
+    == if for_j_alone == 500 { "" } else { "j should get 500 items, but 501 can go nowhere else" }
+}
+
+// A destination with no room has no bearing on the others' targets, so those are known by hand.
+// One stays throughout, and its partners take turns. Each turn has an item for each of the pair's
+// shares, so the targets are whole numbers, where the least rounding could tip them.
+test "the report is exact to the item, whatever the share of a destination with no room" (
+  stayer_share: SmallShare,
+  partner_share: SmallShare,
+  seed: Int,
+) {
+  // Rounding adds up over many turns, and counts for most beside the largest shares.
+  var rng = random.new(seed)
+  turns = rng.between(1, 2_000)
+  most = [1_000, 1_000_000, max_total_share - 4 * (turns + 1)][min(rng.below(5), 2)]
+  idle = Destination { name: "idle", share: rng.between(1, most), cap: 0 }
+  partners = List.filled_by(turns, turn => Destination {
+    name: "{turn}",
+    share: partner_share,
+    is_paused: true,
+  })
+
+  var even =
+    Matcher.new([idle, Destination { name: "stayer", share: stayer_share }] + partners, step: 1)
+
+  // Each of the pair has just its target to itself, except in one turn, where one has an item more.
+  var over = copy even, under = copy even
+  odd_turn = rng.below(turns)
+  for turn in 0..turns {
+    extra = if turn == odd_turn { 1 } else { 0 }
+    take_turn(edit even, "{turn}", (stayer_share, partner_share))
+    take_turn(edit over, "{turn}", (stayer_share + extra, partner_share - extra))
+    take_turn(edit under, "{turn}", (stayer_share - extra, partner_share + extra))
+  }
+
+  target = turns * stayer_share
+  expect even.out_of_reach().is_empty()
+  expect over.out_of_reach() == [
+    own_line(:too_few_eligible, "{odd_turn}", partner_share, partner_share - 1),
+    own_line(:too_many_exclusive, "stayer", target, target + 1),
+  ]
+
+  expect under.out_of_reach() == [
+    own_line(:too_few_eligible, "stayer", target, target - 1),
+    own_line(:too_many_exclusive, "{odd_turn}", partner_share, partner_share + 1),
+  ]
+}
+
+// `items` is how many arrive for the stayer alone, and how many for the partner alone.
+fn take_turn(edit matcher: Matcher, partner: Str, items: (Int, Int)) {
+  matcher.resume(partner)
+  _ = send(edit matcher, items.0, item_for("stayer"))
+  _ = send(edit matcher, items.1, item_for(partner))
+  matcher.pause(partner)
+}
+
+fn own_line(problem: Problem, name: Str, target: Size, closest: Size) -> OutOfReach {
+  OutOfReach { problem, destinations: [name], target, closest }
 }
 
 test "an item whose destinations were all full is in the report, though it isn't in the standings" {

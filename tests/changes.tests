@@ -1,9 +1,6 @@
-// The cases from the ticket on changing the team. The step is 6 and the shares are 1, unless others
-// are given.
-import quotamatch {
-  ChangeError, Destination, Matcher, OutOfReach, Problem, Scores, Standing, max_total_share,
-}
-import random
+// Examples of pausing, resuming, joining, levelling, and setting a share or a cap. The step is 6
+// and the shares are 1, unless others are given.
+import quotamatch { ChangeError, Destination, Matcher, Scores, Standing, max_total_share }
 import ./helpers { after_a_fills_its_cap, counts, handicaps, item_for, report, send, targets, team }
 
 fn item_scoring(a: Int, b: Int, c: Int) -> Scores {
@@ -263,77 +260,4 @@ test "a refused change says what's wrong" {
   expect "{ChangeError.name_taken("a")}" == "a destination is already named a"
   expect "{ChangeError.cap_below_count("a")}" == "a already has more items than that cap"
   expect "{ChangeError.shares_too_large}" == "the shares would add up to more than 4294967295"
-}
-
-test "beside a share in the billions, the report finds a target that's out of reach by one item" {
-  big = Destination { name: "big", share: each(1, 3, 4) * 1_000_000_000, cap: 0 }
-  for_j_alone = each(500, 501)
-  var matcher = Matcher.new([big, Destination { name: "j" }], step: 1)
-  for k in 0..1_000 {
-    matcher.join("t{k}")
-    _ = matcher.assign(item_for(if k < for_j_alone { "j" } else { "j t{k}" }))
-    matcher.pause("t{k}")
-  }
-
-  expect report(matcher).join("\n")
-    == if for_j_alone == 500 { "" } else { "j should get 500 items, but 501 can go nowhere else" }
-}
-
-type SmallShare = Int where 1 <= it <= 4
-
-// A destination with no room has no bearing on the others' targets, so those are known by hand.
-// One stays throughout, and its partners take turns. Each turn has an item for each of the pair's
-// shares, so the targets are whole numbers, where the least rounding could tip them.
-test "the report is exact to the item, whatever the share of a destination with no room" (
-  stayer_share: SmallShare,
-  partner_share: SmallShare,
-  seed: Int,
-) {
-  // Rounding adds up over many turns, and counts for most beside the largest shares.
-  var rng = random.new(seed)
-  turns = rng.between(1, 2_000)
-  most = [1_000, 1_000_000, max_total_share - 4 * (turns + 1)][min(rng.below(5), 2)]
-  idle = Destination { name: "idle", share: rng.between(1, most), cap: 0 }
-  partners = List.filled_by(turns, turn => Destination {
-    name: "{turn}",
-    share: partner_share,
-    is_paused: true,
-  })
-
-  var even =
-    Matcher.new([idle, Destination { name: "stayer", share: stayer_share }] + partners, step: 1)
-
-  // Each of the pair has just its target to itself, except in one turn, where one has an item more.
-  var over = copy even, under = copy even
-  odd_turn = rng.below(turns)
-  for turn in 0..turns {
-    extra = if turn == odd_turn { 1 } else { 0 }
-    take_turn(edit even, "{turn}", (stayer_share, partner_share))
-    take_turn(edit over, "{turn}", (stayer_share + extra, partner_share - extra))
-    take_turn(edit under, "{turn}", (stayer_share - extra, partner_share + extra))
-  }
-
-  target = turns * stayer_share
-  expect even.out_of_reach().is_empty()
-  expect over.out_of_reach() == [
-    alone(:too_few_eligible, "{odd_turn}", partner_share, partner_share - 1),
-    alone(:too_many_exclusive, "stayer", target, target + 1),
-  ]
-
-  expect under.out_of_reach() == [
-    alone(:too_few_eligible, "stayer", target, target - 1),
-    alone(:too_many_exclusive, "{odd_turn}", partner_share, partner_share + 1),
-  ]
-}
-
-// `items` is how many arrive for the stayer alone, and how many for the partner alone.
-fn take_turn(edit matcher: Matcher, partner: Str, items: (Int, Int)) {
-  matcher.resume(partner)
-  _ = send(edit matcher, items.0, item_for("stayer"))
-  _ = send(edit matcher, items.1, item_for(partner))
-  matcher.pause(partner)
-}
-
-fn alone(problem: Problem, name: Str, target: Size, closest: Size) -> OutOfReach {
-  OutOfReach { problem, destinations: [name], target, closest }
 }

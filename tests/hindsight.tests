@@ -49,13 +49,14 @@ test "the best in hindsight can pass over an item's best score" {
   ]) == 80 + 70 + 5
 }
 
-// It scores from `low` to `low + 60`, and is eligible for that fraction of the items.
-data Member { share: Int, low: Int, eligible: F64 = 1.0, cap: Size? = none }
+// How a destination is set up and scored. It scores from `low` to `low + 60`, and is eligible
+// for that fraction of the items.
+data Profile { share: Int, low: Int, eligible: F64 = 1.0, cap: Size? = none }
 
 // `lost` is how far the total score fell short of the best in hindsight.
 data Run { matcher: Matcher, lost: Int }
 
-fn run(team: [Member], step: Step, seed: Int) -> Run {
+fn run(team: [Profile], step: Step, seed: Int) -> Run {
   var rng = random.new(seed), items = List<Scores>(), total = 0
   var matcher = Matcher.new(
     List.filled_by(team.size, at => Destination {
@@ -67,8 +68,8 @@ fn run(team: [Member], step: Step, seed: Int) -> Run {
   )
   while items.size < item_count {
     var scores = Scores()
-    for at, member in team {
-      if rng.chance(member.eligible) { scores["{at}"] = member.low + rng.below(61) }
+    for at, profile in team {
+      if rng.chance(profile.eligible) { scores["{at}"] = profile.low + rng.below(61) }
     }
 
     :placed(to) = matcher.assign(scores) else continue
@@ -88,10 +89,10 @@ fn Run.is_near_targets(self, step: Step) -> Bool {
   @matcher.standings().all(each => (F64(each.placed) - each.target).abs() <= 48.0 / F64(step))
 }
 
-const uneven_team: List<Member> = [
-  Member { share: 1, low: 40 },
-  Member { share: 3, low: 20 },
-  Member { share: 6, low: 0 },
+const uneven_team: List<Profile> = [
+  Profile { share: 1, low: 40 },
+  Profile { share: 3, low: 20 },
+  Profile { share: 6, low: 0 },
 ]
 
 test "uneven shares cost little, though the smallest has the best scores" {
@@ -102,7 +103,7 @@ test "uneven shares cost little, though the smallest has the best scores" {
 
 test "eight uneven destinations cost little, when each is eligible only half the time" {
   step = each(1, 4)
-  team = List.filled_by(8, at => Member { share: at + 1, low: 35 - 5 * at, eligible: 0.5 })
+  team = List.filled_by(8, at => Profile { share: at + 1, low: 35 - 5 * at, eligible: 0.5 })
   outcome = run(team, step, seed: each(1..=3))
   expect outcome.is_close_to_best(step) and outcome.is_near_targets(step)
 }
@@ -110,18 +111,18 @@ test "eight uneven destinations cost little, when each is eligible only half the
 test "a target that's out of reach doesn't spoil the other choices" {
   step = each(1, 4)
   team = [
-    Member { share: 3, low: 40 },
-    Member { share: 3, low: 20 },
-    Member { share: 3, low: 10 },
-    Member { share: 1, low: 30, eligible: 0.05 },
+    Profile { share: 3, low: 40 },
+    Profile { share: 3, low: 20 },
+    Profile { share: 3, low: 10 },
+    Profile { share: 1, low: 30, eligible: 0.05 },
   ]
   outcome = run(team, step, seed: each(1..=3))
   expect outcome.is_close_to_best(step)
   expect outcome.matcher.out_of_reach().any(group => group.destinations == ["3"])
 }
 
-fn team_with_cap(cap: Size) -> List<Member> {
-  [Member { share: 1, low: 40, cap }, Member { share: 1, low: 20 }, Member { share: 1, low: 0 }]
+fn team_with_cap(cap: Size) -> List<Profile> {
+  [Profile { share: 1, low: 40, cap }, Profile { share: 1, low: 20 }, Profile { share: 1, low: 0 }]
 }
 
 test "a cap at the target costs little" {

@@ -1,5 +1,6 @@
-// Compares a matcher whose team keeps changing and moving items with a slow model, which is written
-// from the tickets. The model visits every destination for every item, and its fractions are exact.
+// Compares a matcher whose team keeps changing and moving items with a slow model. The model is
+// written from the rules in README.md, and shares no code with the package. It visits every
+// destination for every item, and its fractions are exact.
 import big { Integer }
 import quotamatch { Destination, Matcher, OutOfReach, Outcome, Placement, Scores, Share, Step }
 
@@ -169,7 +170,7 @@ fn Model.is_team_full(self) -> Bool { @reps.sum(rep => rep.room()) < @items.size
 
 // The line that each group of destinations would have, if it's out of reach.
 fn Model.true_lines(self) -> List<OutOfReach> {
-  // NOTES.md says that a target this close to a whole number counts as that number.
+  // README.md says that a target this close to a whole number counts as that number.
   tick = ratio(1, 1 << 33)
   targets = @report_targets()
   var lines = List<OutOfReach>()

@@ -1,5 +1,5 @@
-// The cases from the ticket on handing items to a colleague. The step is 6 and the shares are 1,
-// unless others are given.
+// Examples of handing placed items to a colleague. The step is 6 and the shares are 1, unless
+// others are given.
 import quotamatch { Destination, Matcher, MoveError, Scores, max_total_share }
 import ./helpers { after_a_fills_its_cap, counts, handicaps, item_for, report, send, targets, team }
 
