@@ -325,7 +325,7 @@ pub fn no_assignment_beats_the_report(
 }
 
 // The shares, and the room that the caps leave for `total` items.
-pub fn plain_quotas(destinations: [Destination], total: Size) -> List<Quota> {
+fn plain_quotas(destinations: [Destination], total: Size) -> List<Quota> {
   destinations.map(each => Quota {
     name: each.name,
     weight: Fine { whole: each.share },
