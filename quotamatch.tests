@@ -1,5 +1,7 @@
 import random
-import ./tests/helpers { after_a_fills_its_cap, counts, handicaps, item_for, send, team }
+import ./tests/helpers {
+  after_a_fills_its_cap, counts, handicaps, item_for, send, team, with_two_paused,
+}
 
 test "an item goes to its best eligible destination" {
   var matcher = team("a b c", step: 1)
@@ -12,6 +14,11 @@ test "an item goes to its best eligible destination" {
 test "a tie goes to the first name, however the scores are listed" {
   var matcher = team("b a", step: 1)
   expect send(edit matcher, 1, item_for(each("a b", "b a"))) == "a"
+}
+
+test "names sort by their bytes, so capitals come first and accents last" {
+  var matcher = team("é z a B")
+  expect send(edit matcher, 4, item_for("é z a B")) == "B a z é"
 }
 
 test "a full destination is passed over, however well it scores" {
@@ -260,6 +267,12 @@ test "the standings set each destination beside its target" {
     Standing { name: "b", placed: 4, target: 7.5, handicap: -24, has_room: true },
     Standing { name: "a", placed: 6, target: 2.5, handicap: 70, has_room: false },
   ]
+}
+
+test "having room is only about the cap, in the saved destinations and in the standings" {
+  matcher = with_two_paused()
+  expect matcher.destinations().map(each => each.has_room()) == [true, false, true]
+  expect matcher.standings().map(each => each.has_room) == [true, false, true]
 }
 
 test "a matcher that's rebuilt from its destinations carries on as if it had never stopped" (

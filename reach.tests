@@ -141,6 +141,15 @@ test "a member that has too many even alone gets its own line" {
   ]
 }
 
+test "groups with too few come first, in the team's order, and then the others as they arrived" {
+  expect report(matcher_after(equal_shares("a b c d"), [("d", 10), ("c", 10)])) == [
+    "a should get 5 items, but can get at most 0",
+    "b should get 5 items, but can get at most 0",
+    "d should get 5 items, but 10 can go nowhere else",
+    "c should get 5 items, but 10 can go nowhere else",
+  ]
+}
+
 test "members' lines follow their group's, in the order that the destinations were given" {
   team = equal_shares("d c b a")
   expect report_in_any_order(team, [("a", 50), ("b", 40), ("a b", 1), ("c d", 2), ("c", 7)]) == [

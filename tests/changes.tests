@@ -1,6 +1,8 @@
 // Examples of pausing, resuming, joining, levelling, and setting a share or a cap. The step is 6
 // and the shares are 1, unless others are given.
-import quotamatch { ChangeError, Destination, Matcher, Scores, Standing, max_total_share }
+import quotamatch {
+  ChangeError, Destination, Matcher, Placement, Scores, Standing, max_total_share,
+}
 import ./helpers { after_a_fills_its_cap, counts, handicaps, item_for, report, send, targets, team }
 
 fn item_scoring(a: Int, b: Int, c: Int) -> Scores {
@@ -70,6 +72,14 @@ test "a newcomer takes the higher middle of those that are open, or of all if no
   expect matcher.handicap("d") == if is_anyone_open { 6 } else { 0 }
 }
 
+test "a newcomer with no room gets nothing and costs no score, but counts in the average share" {
+  var matcher = team("a b")
+  matcher.join("n", share: 4, cap: 0)
+  expect matcher.assign(Scores.of_pairs([("a", 0), ("b", 0), ("n", 99)]))
+    == :placed(Placement { destination: "a", score: 0, given_up: 0 })
+  expect handicaps(matcher) == [6, -6, 0] and report(matcher).is_empty()
+}
+
 test "a newcomer is refused for a name that's taken, or too large a share" {
   var matcher = with_c_on_holiday()
   before = matcher
@@ -86,6 +96,16 @@ test "levelling writes off a shortfall, and changes nothing else" {
   expect handicaps(matcher) == [60, 60, 60] and counts(matcher) == [30, 30, 0]
   expect targets(matcher) == [20.0, 20.0, 20.0] and report(matcher) == before
   expect send(edit matcher, 6, item_for("a b c")) == "a b c a b c"
+}
+
+test "whoever is levelled takes the fraction too, even from a colleague who's paused" {
+  var matcher = team("a b c", step: 1)
+  _ = send(edit matcher, 1, item_for("a"))
+  matcher.pause("a")
+  matcher.level("b", colleague: "a")
+  expect handicaps(matcher) == [0, 0, -1]
+  _ = send(edit matcher, 1, item_for("b"))
+  expect handicaps(matcher) == [0, 1, -1]
 }
 
 test "removing a cap that has long been full doesn't flood its destination" {
@@ -105,6 +125,20 @@ test "a cap can be set to the count, and the report then holds its destination t
   expect report(matcher)[0] == "a should get 5 items, but can get at most 2"
   matcher.set_cap("a", 1)
   expect report(matcher).is_empty() and send(edit matcher, 1, item_for("a")) == "all_full"
+}
+
+test "a share and a cap that are set during a pause count from the return" {
+  var matcher = team("a b")
+  _ = send(edit matcher, 4, item_for("a b"))
+  matcher.pause("b")
+  matcher.set_share("b", 3)
+  matcher.set_cap("b", 5)
+  expect send(edit matcher, 2, item_for("a b")) == "a a" and handicaps(matcher) == [0, 0]
+
+  matcher.resume("b")
+  expect send(edit matcher, 6, item_for("a b")) == "a b b b a a"
+  expect counts(matcher) == [7, 5] and targets(matcher) == [5.5, 6.5]
+  expect not matcher.standings()[1].has_room and report(matcher).is_empty()
 }
 
 test "a share can be raised until the total, with those who are paused, is at the limit" {

@@ -33,6 +33,18 @@ pub fn after_a_fills_its_cap() -> Matcher {
   matcher
 }
 
+// a starts with 2 items, b is paused with a cap of 0, and c is paused with a cap of 1.
+pub fn with_two_paused() -> Matcher {
+  Matcher.new(
+    [
+      Destination { name: "a", placed: 2 },
+      Destination { name: "b", cap: 0, is_paused: true },
+      Destination { name: "c", cap: 1, is_paused: true },
+    ],
+    step: 6,
+  )
+}
+
 pub fn counts(matcher: Matcher) -> List<Int> { matcher.standings().map(each => Int(each.placed)) }
 pub fn handicaps(matcher: Matcher) -> List<i128> { matcher.standings().map(each => each.handicap) }
 pub fn targets(matcher: Matcher) -> List<F64> { matcher.standings().map(each => each.target) }

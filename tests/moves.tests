@@ -1,7 +1,9 @@
 // Examples of handing placed items to a colleague. The step is 6 and the shares are 1, unless
 // others are given.
 import quotamatch { Destination, Matcher, MoveError, Scores, max_total_share }
-import ./helpers { after_a_fills_its_cap, counts, handicaps, item_for, report, send, targets, team }
+import ./helpers {
+  after_a_fills_its_cap, counts, handicaps, item_for, report, send, targets, team, with_two_paused,
+}
 
 fn after_items(names: Str, count: Size) -> Matcher {
   var matcher = team(names)
@@ -60,6 +62,16 @@ test "a move that's refused, of none or to the giver changes nothing" {
   expect counts(matcher) == [0, 10] and handicaps(matcher) == [-30, 30]
 }
 
+test "a move with several faults is refused for the first" {
+  var matcher = with_two_paused()
+  expect matcher.move("y", "z", 3) fails :unknown_name("y")
+  expect matcher.move("a", "z", 3) fails :unknown_name("z")
+  expect matcher.move("a", "b", 3) fails :too_few_items("a")
+  expect matcher.move("a", "b", 2) fails :receiver_paused("b")
+  matcher.resume("b")
+  expect matcher.move("a", "b", 2) fails :over_cap("b")
+}
+
 test "a full giver has room again" {
   var matcher = after_a_fills_its_cap()
   matcher.move("a", "b")
@@ -94,6 +106,23 @@ test "items beyond this matcher's pass between the starting counts, which set th
   // Six of b's eight are now its starting count, so this cap leaves it room for two.
   matcher.set_cap("b", 8)
   expect report(matcher) == ["b should get 2 items, but can get at most 0"]
+}
+
+test "after a rebuild, giving items away makes room in the report" {
+  var matcher = after_items("a b", 8)
+  matcher.set_cap("a", 5)
+  matcher = Matcher.new(matcher.destinations(), step: 6)
+  _ = send(edit matcher, 10, item_for("b"))
+  expect report(matcher) == [
+    "a should get 1 item, but can get at most 0",
+    "b should get 9 items, but 10 can go nowhere else",
+  ]
+
+  matcher.move("a", "b", 3)
+  expect report(matcher) == [
+    "a should get 4 items, but can get at most 0",
+    "b should get 6 items, but 10 can go nowhere else",
+  ]
 }
 
 test "a team ends level, though one of eight hands a fifth of their leads to another" {
