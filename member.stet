@@ -1,11 +1,11 @@
-// What a matcher keeps for each destination, and how far an item moves it.
+// What a matcher keeps for each destination.
 //
 // An item moves the whole team, but visiting everyone would make placing slow. So whatever they all
 // get goes on a meter, and each member keeps only its offset from that meter.
 
 import ./division { Quota }
-import ./fine { Fine, units_above, units_below }
-import ./quotamatch { Carried, Destination, Share, Step }
+import ./fine { Fine }
+import ./quotamatch { Carried, Destination, Share }
 
 pub data Meters {
   // How far the handicap of a destination that was always open would have been lowered.
@@ -208,69 +208,6 @@ pub fn Member.after_receiving(
   receiver
 }
 
-// What a share of 1 is owed of one item. It's rounded up, so that whole targets aren't shown short.
-pub fn per_share(duty_share: Share) -> Fine {
-  claim result.units() == units_above(1, duty_share)
-
-  Fine.ratio(1, u64(duty_share), :ceiling)
-}
-
-// The step, and the totals over all of the destinations, open or not.
-pub data Team { step: Step, size: u32, total_share: Share, placed: Size } where size > 0
-
-// How far an item raises its winner's handicap. Dividing by the share makes an item count for more
-// at a small destination, so items that one destination can't take are spread over the others in
-// proportion to their shares, and not equally.
-//
-// A rise is rounded up and a fall down, so a handicap is never below its exact value. Otherwise one
-// that should be a whole number could be shown as a point less.
-pub fn Team.rise(self, share: Share) -> Fine {
-  claim result.units() == units_above(@step * @total_share, @size * share)
-
-  Fine.ratio(u64(@step) * u64(@total_share), u64(@size) * u64(share), :ceiling)
-}
-
-// How far an item lowers the handicap of every destination that's open.
-pub fn Team.fall(self, open_share: Share) -> Fine {
-  claim result.units() == units_below(@step * @total_share, @size * open_share)
-
-  Fine.ratio(u64(@step) * u64(@total_share), u64(@size) * u64(open_share), :floor)
-}
-
-// How far each item that it gives away lowers the giver's handicap. Like a fall, that's rounded
-// down. But a handicap that's just what the count gives holds a whole rise for each item. Taking
-// those back keeps it so, and then the counts are still all that has to be saved.
-pub fn Team.relief(self, giver: Member, meters: Meters) -> Fine {
-  claim result.units()
-    == if giver.account(meters).handicap
-        == handicap_by_count(@step, @size, @total_share, @placed, giver.share, giver.placed) {
-          units_above(@step * @total_share, @size * giver.share)
-        } else {
-          units_below(@step * @total_share, @size * giver.share)
-        }
-
-  share = giver.share
-  if giver.handicap(meters) == @by_count(share, giver.placed).handicap { return @rise(share) }
-  Fine.ratio(u64(@step) * u64(@total_share), u64(@size) * u64(share), :floor)
-}
-
-// What a destination with this count would have, if the team had always been as it is, and open.
-pub fn Team.by_count(self, share: Share, placed: Size) -> Carried {
-  claim result.handicap.units()
-    == handicap_by_count(@step, @size, @total_share, @placed, share, placed)
-  claim result.target.units() == target_by_count(@total_share, @placed, share)
-
-  Carried {
-    handicap: @rise(share).times(placed).minus(@fall(@total_share).times(@placed)),
-    target: @plain_target(share),
-  }
-}
-
-// Its plain share of all the items that have been placed.
-pub fn Team.plain_target(self, share: Share) -> Fine {
-  per_share(@total_share).times(@placed).times(share)
-}
-
 // The claims are written in terms of these definitions, which are never compiled.
 
 // All that a destination has earned but its count. The first three are in units of 2^-126.
@@ -318,21 +255,4 @@ pub spec fn Member.has_terms_of(self, other: Member) -> Bool {
 pub spec fn Member.room(self, meters: Meters) -> Int {
   items = @account(meters).items_on_duty
   if @cap is some(cap) { min(items, cap - @starting_count) } else { items }
-}
-
-// A destination has `placed` of the `total` items, and the team has always been as it is, and open.
-pub spec fn handicap_by_count(
-  step: Int,
-  size: Int,
-  total_share: Int,
-  total: Int,
-  share: Int,
-  placed: Int,
-) -> Int {
-  units_above(step * total_share, size * share) * placed
-    - units_below(step * total_share, size * total_share) * total
-}
-
-pub spec fn target_by_count(total_share: Int, total: Int, share: Int) -> Int {
-  units_above(1, total_share) * total * share
 }

@@ -47,9 +47,10 @@ pub fn Matcher.move(edit self, giver: Str, receiver: Str, count: Size = 1) fails
 
   // The giver's items from this matcher go first.
   starting_items = max(count - (from.placed - from.starting_count), 0)
-  team = @team()
-  gave = from.after_giving(count, starting_items, team.relief(from, @meters), @meters)
-  got = to.after_receiving(count, starting_items, team.rise(to.share), @meters)
+  pricing = @pricing()
+  relief = pricing.relief(from.share, from.placed, from.handicap(@meters))
+  gave = from.after_giving(count, starting_items, relief, @meters)
+  got = to.after_receiving(count, starting_items, pricing.rise(to.share), @meters)
   @open_share =
     @open_share - from.open_share() - to.open_share() + gave.open_share() + got.open_share()
   @by_name[giver] = gave

@@ -11,7 +11,8 @@ part changes, moves, proofs/counts, proofs/saving, proofs/lead, proofs/targets, 
 
 import ./division { Quota, divide, is_too_many }
 import ./fine { units_above, units_below }
-import ./member { Account, Member, Meters, Team, handicap_by_count, per_share, target_by_count }
+import ./member { Account, Member, Meters }
+import ./pricing { Pricing, handicap_by_count, per_share, target_by_count }
 import ./reach
 
 must only panic explicitly
@@ -167,13 +168,13 @@ pub fn Matcher.new(destinations: [Destination], step: Step) -> Matcher fails Set
     }
   }
 
-  team = team_of(destinations, step)
+  pricing = check_setup(destinations, step)
   var by_name = Map<Text, Member>(), duty_share: Size = 0, open_share: Size = 0
   for at, destination in destinations {
     invariant by_name.size == at
     invariant every done in 0..at {
       by_name.keys()[done] == destinations[done].name
-        and starts_as(by_name.values()[done], destinations[done], team)
+        and starts_as(by_name.values()[done], destinations[done], pricing)
     }
 
     invariant by_name.values().sum(each => each.placed)
@@ -182,7 +183,7 @@ pub fn Matcher.new(destinations: [Destination], step: Step) -> Matcher fails Set
     invariant duty_share == by_name.values().sum(each => each.duty_share())
     invariant open_share == by_name.values().sum(each => each.open_share())
 
-    start = destination.carried else team.by_count(destination.share, destination.placed)
+    start = destination.carried else pricing.by_count(destination.share, destination.placed)
     joined = Member.new(destination, start, Meters {})
     duty_share += joined.duty_share()
     open_share += joined.open_share()
@@ -192,10 +193,10 @@ pub fn Matcher.new(destinations: [Destination], step: Step) -> Matcher fails Set
   matcher = Matcher {
     by_name,
     step,
-    total_share: team.total_share,
+    total_share: pricing.total_share,
     duty_share,
     open_share,
-    placed: team.placed,
+    placed: pricing.placed,
     arrivals: reach.Tally.new(),
   }
 
@@ -205,7 +206,7 @@ pub fn Matcher.new(destinations: [Destination], step: Step) -> Matcher fails Set
 }
 
 // Checks a setup, and adds it up.
-fn team_of(destinations: [Destination], step: Step) -> Team fails SetupError {
+fn check_setup(destinations: [Destination], step: Step) -> Pricing fails SetupError {
   claim succeeds == is_valid_setup(destinations)
   claim if fails SetupError(error) { has_fault(destinations, error) }
   claim if succeeds {
@@ -235,11 +236,11 @@ fn team_of(destinations: [Destination], step: Step) -> Team fails SetupError {
     names.add(name)
   }
 
-  Team { step, size: u32(destinations.size), total_share, placed }
+  Pricing { step, size: u32(destinations.size), total_share, placed }
 }
 
-fn Matcher.team(self) -> Team {
-  Team { step: @step, size: u32(@by_name.size), total_share: @total_share, placed: @placed }
+fn Matcher.pricing(self) -> Pricing {
+  Pricing { step: @step, size: u32(@by_name.size), total_share: @total_share, placed: @placed }
 }
 
 // The destinations as they stand now, in the order that they were given. They hold all that has
@@ -249,9 +250,9 @@ pub fn Matcher.destinations(self) -> List<Destination> {
   claim @is_saved_as(result)
   claim every each in result { (each.carried is none) == @are_counts_enough() }
 
-  team = @team()
+  pricing = @pricing()
   are_counts_enough =
-    @by_name.all((_, each) => each.carried(@meters) == team.by_count(each.share, each.placed))
+    @by_name.all((_, each) => each.carried(@meters) == pricing.by_count(each.share, each.placed))
   @by_name.map(
     (_, each) => each.destination(if are_counts_enough { none } else { each.carried(@meters) })
   )
@@ -280,7 +281,7 @@ pub fn Matcher.standings(self) -> List<Standing> {
 // A target that's a plain share is worked out as one, since the last bit of a float could differ.
 fn Matcher.target_of(self, destination: Member) -> F64 {
   target = destination.target(@meters)
-  if target != @team().plain_target(destination.share) { return target.to_float() }
+  if target != @pricing().plain_target(destination.share) { return target.to_float() }
   F64(@placed) * F64(destination.share) / F64(@total_share)
 }
 
@@ -468,12 +469,12 @@ fn Matcher.place(edit self, placement: Placement, owed: Fine) {
     }
   }
 
-  team = @team()
+  pricing = @pricing()
   open_share = Share.of(@open_share) else panic("the winner is open")
-  @meters.fall = @meters.fall.plus(team.fall(open_share))
+  @meters.fall = @meters.fall.plus(pricing.fall(open_share))
   @meters.placed_per_share = @meters.placed_per_share.plus(owed)
   edit winner = @by_name[placement.destination]
-  winner.win(team.rise(winner.share), @meters)
+  winner.win(pricing.rise(winner.share), @meters)
   if not winner.has_room() { @open_share -= winner.share }
   @placed += 1
   @given_up += placement.given_up
@@ -673,7 +674,7 @@ pub spec fn Matcher.is_saved_as(self, destinations: [Destination]) -> Bool {
   }
 }
 
-spec fn starts_as(each: Member, given: Destination, team: Team) -> Bool {
+spec fn starts_as(each: Member, given: Destination, pricing: Pricing) -> Bool {
   account = each.account(Meters {})
   each.is_from(given)
     and each.starting_count == given.placed
@@ -683,8 +684,8 @@ spec fn starts_as(each: Member, given: Destination, team: Team) -> Bool {
       account.is_from(carried)
     } else {
       account.handicap == handicap_by_count(
-        team.step, team.size, team.total_share, team.placed, each.share, each.placed,
-      ) and account.target == target_by_count(team.total_share, team.placed, each.share)
+        pricing.step, pricing.size, pricing.total_share, pricing.placed, each.share, each.placed,
+      ) and account.target == target_by_count(pricing.total_share, pricing.placed, each.share)
     }
 }
 
