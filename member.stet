@@ -5,7 +5,7 @@
 
 import ./division { Quota }
 import ./fine { Fine }
-import ./quotamatch { Carried, Destination, Share }
+import ./quotamatch { Carried, Destination, Share, is_below_cap }
 
 pub data Meters {
   // How far the handicap of a destination that was always open would have been lowered.
@@ -14,11 +14,14 @@ pub data Meters {
   placed_per_share: Fine = Fine {},
   // The same, of the items that the report counts.
   counted_per_share: Fine = Fine {},
+  // How many of those there are, which is the meter for a member's items on duty. It's a copy of
+  // the tally's total, so that a member can be read from the meters alone.
   counted: Size = 0,
 }
 
 pub type CountOffset = Int where -(1 << 56) <= it <= 1 << 56
 
+// A matcher's own record of a destination. Callers see it as a `Destination` or a `Standing`.
 pub data Member {
   name: Text,
   share: Share,
@@ -28,6 +31,7 @@ pub data Member {
   // How many of its items were placed before this matcher was made. They use up room, but aren't in
   // the report.
   starting_count: Size,
+  // An offset is from its meter while that applies to the member, and otherwise from zero.
   handicap_offset: Fine = Fine {},
   target_offset: Fine = Fine {},
   part_offset: Fine = Fine {},
@@ -63,10 +67,7 @@ pub fn Member.destination(self, carried: Carried?) -> Destination {
   }
 }
 
-pub fn Member.has_room(self) -> Bool {
-  cap = @cap else return true
-  @placed < cap
-}
+pub fn Member.has_room(self) -> Bool { is_below_cap(@placed, @cap) }
 
 pub fn Member.is_open(self) -> Bool { not @is_paused and @has_room() }
 
@@ -162,53 +163,24 @@ pub fn Member.win(edit self, rise: Fine, meters: Meters) {
   @set_handicap(handicap, meters)
 }
 
-// It has `count` fewer items, of which `starting_items` come off its starting count.
-pub fn Member.after_giving(
+// What a move makes of it. It has these counts and this handicap, and all else that it had.
+pub fn Member.recounted(
   self,
-  count: Size,
-  starting_items: Size,
-  relief: Fine,
+  placed: Size,
+  starting_count: Size,
+  handicap: Fine,
   meters: Meters,
 ) -> Member {
-  proved require count <= @placed, starting_items <= @starting_count
-  claim result.has_terms_of(self) and result.placed == @placed - count
-  claim result.starting_count == @starting_count - starting_items
-  claim result.account(meters) == @account(meters).raised(-relief.units() * count)
+  claim result.has_terms_of(self) and result.placed == placed
+  claim result.starting_count == starting_count
+  claim result.account(meters) == Account { ..@account(meters), handicap: handicap.units() }
 
-  var giver = Member {
-    ..self,
-    placed: @placed - count,
-    starting_count: @starting_count - starting_items,
-  }
-
-  giver.set_handicap(@handicap(meters).minus(relief.times(count)), meters)
-  giver
+  var member = Member { ..self, placed, starting_count }
+  member.set_handicap(handicap, meters)
+  member
 }
 
-// It has `count` more items, of which `starting_items` add to its starting count.
-pub fn Member.after_receiving(
-  self,
-  count: Size,
-  starting_items: Size,
-  rise: Fine,
-  meters: Meters,
-) -> Member {
-  proved require @placed + count <= 1 << 56, @starting_count + starting_items <= 1 << 56
-  claim result.has_terms_of(self) and result.placed == @placed + count
-  claim result.starting_count == @starting_count + starting_items
-  claim result.account(meters) == @account(meters).raised(rise.units() * count)
-
-  var receiver = Member {
-    ..self,
-    placed: @placed + count,
-    starting_count: @starting_count + starting_items,
-  }
-
-  receiver.set_handicap(@handicap(meters).plus(rise.times(count)), meters)
-  receiver
-}
-
-// The claims are written in terms of these definitions, which are never compiled.
+// The claims above are written in terms of these definitions, which are never compiled.
 
 // All that a destination has earned but its count. The first three are in units of 2^-126.
 pub spec data Account { handicap: Int, target: Int, part: Int, items_on_duty: Int }

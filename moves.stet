@@ -48,9 +48,11 @@ pub fn Matcher.move(edit self, giver: Str, receiver: Str, count: Size = 1) fails
   // The giver's items from this matcher go first.
   starting_items = max(count - (from.placed - from.starting_count), 0)
   pricing = @pricing()
-  relief = pricing.relief(from.share, from.placed, from.handicap(@meters))
-  gave = from.after_giving(count, starting_items, relief, @meters)
-  got = to.after_receiving(count, starting_items, pricing.rise(to.share), @meters)
+  handicap = from.handicap(@meters)
+  lowered = handicap.minus(pricing.relief(from.share, from.placed, handicap).times(count))
+  raised = to.handicap(@meters).plus(pricing.rise(to.share).times(count))
+  gave = from.recounted(from.placed - count, from.starting_count - starting_items, lowered, @meters)
+  got = to.recounted(to.placed + count, to.starting_count + starting_items, raised, @meters)
   @open_share =
     @open_share - from.open_share() - to.open_share() + gave.open_share() + got.open_share()
   @by_name[giver] = gave

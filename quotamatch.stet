@@ -49,9 +49,12 @@ pub type Fine = fine.Fine
 pub type Whole = fine.Whole
 pub type Fraction = fine.Fraction
 
-pub fn Destination.has_room(self) -> Bool {
-  cap = @cap else return true
-  @placed < cap
+// Whether its cap allows another item, even if it's paused.
+pub fn Destination.has_room(self) -> Bool { is_below_cap(@placed, @cap) }
+
+internal fn is_below_cap(placed: Size, cap: Size?) -> Bool {
+  most = cap else return true
+  placed < most
 }
 
 // An item's score for each destination that's eligible for it, by name. Higher is better.
@@ -137,6 +140,8 @@ pub type Matcher {
   claim @total_share == @by_name.values().sum(destination => destination.share)
   claim @duty_share == @by_name.values().sum(destination => destination.duty_share())
   claim @open_share == @by_name.values().sum(destination => destination.open_share())
+
+  // The meters' copy of the tally's total is never stale.
   claim @meters.counted == @arrivals.total
 
   // Two Ints differ by less than 2^64, so this total can't overflow.
