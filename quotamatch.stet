@@ -125,21 +125,21 @@ pub type Matcher {
   arrivals: reach.Tally,
 } where 1 <= by_name.size <= total_share
   // Hard caps are never exceeded.
-  claim every _, destination in @by_name {
-    if destination.cap is some(cap) { destination.placed <= cap }
+  claim every _, member in @by_name {
+    if member.cap is some(cap) { member.placed <= cap }
   }
 
   // Its starting count is some of its items, so the report's room is never negative.
-  claim every _, destination in @by_name { destination.starting_count <= destination.placed }
+  claim every _, member in @by_name { member.starting_count <= member.placed }
 
   // A name in an item's scores means the destination that was given with that name.
-  claim every name, destination in @by_name { destination.name == name }
+  claim every name, member in @by_name { member.name == name }
 
   // The totals agree with the destinations, so no item is lost or counted twice.
-  claim @placed == @by_name.values().sum(destination => destination.placed)
-  claim @total_share == @by_name.values().sum(destination => destination.share)
-  claim @duty_share == @by_name.values().sum(destination => destination.duty_share())
-  claim @open_share == @by_name.values().sum(destination => destination.open_share())
+  claim @placed == @by_name.values().sum(member => member.placed)
+  claim @total_share == @by_name.values().sum(member => member.share)
+  claim @duty_share == @by_name.values().sum(member => member.duty_share())
+  claim @open_share == @by_name.values().sum(member => member.open_share())
 
   // The meters' copy of the tally's total is never stale.
   claim @meters.counted == @arrivals.total
@@ -273,21 +273,21 @@ pub fn Matcher.standings(self) -> List<Standing> {
       and standing.handicap == -@adjusted(standing.name, 0)
   }
 
-  @by_name.map((name, destination) => Standing {
+  @by_name.map((name, member) => Standing {
     name,
-    placed: destination.placed,
-    target: @target_of(destination),
-    handicap: @handicap_of(destination),
-    has_room: destination.has_room(),
-    is_paused: destination.is_paused,
+    placed: member.placed,
+    target: @target_of(member),
+    handicap: @handicap_of(member),
+    has_room: member.has_room(),
+    is_paused: member.is_paused,
   })
 }
 
 // A target that's a plain share is worked out as one, since the last bit of a float could differ.
-fn Matcher.target_of(self, destination: Member) -> F64 {
-  target = destination.target(@meters)
-  if target != @pricing().plain_target(destination.share) { return target.to_float() }
-  F64(@placed) * F64(destination.share) / F64(@total_share)
+fn Matcher.target_of(self, member: Member) -> F64 {
+  target = member.target(@meters)
+  if target != @pricing().plain_target(member.share) { return target.to_float() }
+  F64(@placed) * F64(member.share) / F64(@total_share)
 }
 
 // The points that will be subtracted from this destination's next score, or none if there's no such
@@ -301,7 +301,7 @@ pub fn Matcher.handicap(self, name: Str) -> i128? {
   @handicap_of(try @by_name.get(name))
 }
 
-fn Matcher.handicap_of(self, destination: Member) -> i128 { destination.handicap(@meters).whole }
+fn Matcher.handicap_of(self, member: Member) -> i128 { member.handicap(@meters).whole }
 
 // Says where an item would go, and changes nothing.
 pub fn Matcher.preview(self, scores: Scores) -> Outcome fails UnknownDestination {
@@ -339,12 +339,12 @@ pub fn Matcher.preview(self, scores: Scores) -> Outcome fails UnknownDestination
       any seen, its_score in scores { @is_open(seen) and its_score == top_score }
     }
 
-    destination = @by_name.get(name) else fail UnknownDestination { name }
-    if destination.is_paused { continue }
+    member = @by_name.get(name) else fail UnknownDestination { name }
+    if member.is_paused { continue }
     is_anyone_on_duty = true
-    if not destination.has_room() { continue }
+    if not member.has_room() { continue }
     top_score = max(top_score, score)
-    bid = Bid { name, score, adjusted: i128(score) - @handicap_of(destination) }
+    bid = Bid { name, score, adjusted: i128(score) - @handicap_of(member) }
     if leader is some(other) and not bid.beats(other) { continue }
     leader = bid
   }
@@ -597,8 +597,8 @@ pub spec fn Matcher.knows_all(self, scores: Scores) -> Bool {
 }
 
 pub spec fn Matcher.has_room_at(self, name: Str) -> Bool {
-  destination = @by_name.get(name) else return false
-  if destination.cap is some(cap) { destination.placed < cap } else { true }
+  member = @by_name.get(name) else return false
+  if member.cap is some(cap) { member.placed < cap } else { true }
 }
 
 pub spec fn Matcher.is_on_duty(self, name: Str) -> Bool {
@@ -791,7 +791,7 @@ pub spec fn Matcher.started_with(self, destinations: [Destination]) -> Bool {
 }
 
 pub spec fn Matcher.has_no_caps(self) -> Bool {
-  every _, destination in @by_name { destination.cap is none }
+  every _, member in @by_name { member.cap is none }
 }
 
 // Whether the item is eligible for every destination, with no two scores more than `spread` apart.
@@ -807,9 +807,9 @@ pub spec fn Matcher.is_open_to_all(self, scores: Scores, spread: Int) -> Bool {
 // This says that it's over its target by less than weight × slack + 1 items, and under it by less
 // than weight × (slack + 1). Both sides are multiplied out, so that nothing is rounded.
 pub spec fn Matcher.is_near_target(self, name: Str, spread: Int) -> Bool {
-  destination = @by_name.get(name) else return false
-  surplus = destination.placed * @total_share - @placed * destination.share
-  weight = @by_name.size * destination.share
+  member = @by_name.get(name) else return false
+  surplus = member.placed * @total_share - @placed * member.share
+  weight = @by_name.size * member.share
   surplus * @step < weight * (spread + 1) + @total_share * @step
     and -surplus * @step < weight * (spread + 1 + @step)
 }
