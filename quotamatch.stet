@@ -588,8 +588,6 @@ pub spec fn Destination.is_over_cap(self) -> Bool { @cap is some(cap) and @place
 
 pub spec fn Matcher.names(self) -> [Text] { @by_name.keys() }
 
-pub spec fn Matcher.has_step(self, step: Int) -> Bool { @step == step }
-
 pub spec fn Matcher.knows(self, name: Str) -> Bool { @by_name.has(name) }
 
 pub spec fn Matcher.knows_all(self, scores: Scores) -> Bool {
@@ -729,52 +727,8 @@ pub spec fn Matcher.is_right(self, scores: Scores, outcome: Outcome) -> Bool {
   }
 }
 
-// Whether `name` is ahead of `rival` by no more than a lead of `points` pays for. With equal
-// shares, that's points ÷ step items. Otherwise each count is first multiplied by average share ÷
-// share.
-pub spec fn Matcher.is_within_lead(self, name: Str, rival: Str, points: Int) -> Bool {
-  a = @by_name.get(name) else return false
-  b = @by_name.get(rival) else return false
-  (a.placed * b.share - b.placed * a.share) * @total_share * @step
-    < (points + 1) * @by_name.size * a.share * b.share
-}
-
-// How far `name` is ahead of `rival`, with each one's count weighted by the other's share.
-pub spec fn Matcher.ahead(self, name: Str, rival: Str) -> Int {
-  a = @by_name.get(name) else return 0
-  b = @by_name.get(rival) else return 0
-  a.placed * b.share - b.placed * a.share
-}
-
-// The furthest ahead that a lead of `points` can put `name`. That's one item past the last position
-// that's within that lead.
-pub spec fn Matcher.most_ahead(self, name: Str, rival: Str, points: Int) -> Int {
-  a = @by_name.get(name) else return 0
-  b = @by_name.get(rival) else return 0
-  b.share + ((points + 1) * @by_name.size * a.share * b.share - 1).floor_div(@total_share * @step)
-}
-
-// How far the destination's handicap is above its rival's, in units of 2^-126.
-pub spec fn Matcher.gap(self, name: Str, rival: Str) -> Int {
-  @account(name).handicap - @account(rival).handicap
-}
-
 pub spec fn Matcher.count(self, name: Str) -> Int {
   if @by_name.get(name) is some(each) { each.placed } else { 0 }
-}
-
-// The gap that there was `before`, widened by each item that `name` has had since, and narrowed by
-// each that its rival has.
-pub spec fn Matcher.gap_since(self, before: Matcher, name: Str, rival: Str) -> Int {
-  before.gap(name, rival)
-    + (@count(name) - before.count(name)) * before.rise(name)
-    - (@count(rival) - before.count(rival)) * before.rise(rival)
-}
-
-// Whether the rival could take this item if the favorite could, and for at most `lead` less.
-pub spec fn is_rivaled(scores: Scores, favorite: Str, rival: Str, lead: Int) -> Bool {
-  score = scores.get(favorite) else return true
-  scores.get(rival) is some(rival_score) and score - rival_score <= lead
 }
 
 pub spec fn Matcher.started_with(self, destinations: [Destination]) -> Bool {
@@ -788,30 +742,6 @@ pub spec fn Matcher.started_with(self, destinations: [Destination]) -> Bool {
       and now.part_offset.units() == 0
       and now.on_duty_offset == 0
   }
-}
-
-pub spec fn Matcher.has_no_caps(self) -> Bool {
-  every _, member in @by_name { member.cap is none }
-}
-
-// Whether the item is eligible for every destination, with no two scores more than `spread` apart.
-pub spec fn Matcher.is_open_to_all(self, scores: Scores, spread: Int) -> Bool {
-  @knows_all(scores)
-    and (every name in @names() { scores.has(name) })
-    and every _, score in scores {
-      every _, other in scores { score - other <= spread }
-    }
-}
-
-// Let `slack` be (spread + 1) ÷ step, and `weight` be the destination's share ÷ the average share.
-// This says that it's over its target by less than weight × slack + 1 items, and under it by less
-// than weight × (slack + 1). Both sides are multiplied out, so that nothing is rounded.
-pub spec fn Matcher.is_near_target(self, name: Str, spread: Int) -> Bool {
-  member = @by_name.get(name) else return false
-  surplus = member.placed * @total_share - @placed * member.share
-  weight = @by_name.size * member.share
-  surplus * @step < weight * (spread + 1) + @total_share * @step
-    and -surplus * @step < weight * (spread + 1 + @step)
 }
 
 // Whether `top` is the highest score of an eligible destination with room.

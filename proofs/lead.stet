@@ -1,5 +1,49 @@
-// The arithmetic behind the law that a favorite isn't swamped.
+// The terms that the laws on a favorite are stated in, and the arithmetic behind those laws.
 part of quotamatch
+
+// Whether `name` is ahead of `rival` by no more than a lead of `points` pays for. With equal
+// shares, that's points ÷ step items. Otherwise each count is first multiplied by average share ÷
+// share.
+pub spec fn Matcher.is_within_lead(self, name: Str, rival: Str, points: Int) -> Bool {
+  a = @by_name.get(name) else return false
+  b = @by_name.get(rival) else return false
+  (a.placed * b.share - b.placed * a.share) * @total_share * @step
+    < (points + 1) * @by_name.size * a.share * b.share
+}
+
+// How far `name` is ahead of `rival`, with each one's count weighted by the other's share.
+pub spec fn Matcher.ahead(self, name: Str, rival: Str) -> Int {
+  a = @by_name.get(name) else return 0
+  b = @by_name.get(rival) else return 0
+  a.placed * b.share - b.placed * a.share
+}
+
+// The furthest ahead that a lead of `points` can put `name`. That's one item past the last position
+// that's within that lead.
+pub spec fn Matcher.most_ahead(self, name: Str, rival: Str, points: Int) -> Int {
+  a = @by_name.get(name) else return 0
+  b = @by_name.get(rival) else return 0
+  b.share + ((points + 1) * @by_name.size * a.share * b.share - 1).floor_div(@total_share * @step)
+}
+
+// How far the destination's handicap is above its rival's, in units of 2^-126.
+pub spec fn Matcher.gap(self, name: Str, rival: Str) -> Int {
+  @account(name).handicap - @account(rival).handicap
+}
+
+// The gap that there was `before`, widened by each item that `name` has had since, and narrowed by
+// each that its rival has.
+pub spec fn Matcher.gap_since(self, before: Matcher, name: Str, rival: Str) -> Int {
+  before.gap(name, rival)
+    + (@count(name) - before.count(name)) * before.rise(name)
+    - (@count(rival) - before.count(rival)) * before.rise(rival)
+}
+
+// Whether the rival could take this item if the favorite could, and for at most `lead` less.
+pub spec fn is_rivaled(scores: Scores, favorite: Str, rival: Str, lead: Int) -> Bool {
+  score = scores.get(favorite) else return true
+  scores.get(rival) is some(rival_score) and score - rival_score <= lead
+}
 
 // A destination whose adjusted score is at least a rival's is within its lead of that rival.
 internal proof fn higher_is_within_lead(

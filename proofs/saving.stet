@@ -1,6 +1,8 @@
 // Why a matcher that's made from saved destinations is like the one that they were saved from.
 part of quotamatch
 
+pub spec fn Matcher.has_step(self, step: Int) -> Bool { @step == step }
+
 // Whether the two have the same destinations, with the same counts, handicaps and targets.
 internal spec fn Matcher.is_like(self, other: Matcher) -> Bool {
   @names() == other.names()

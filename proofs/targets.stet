@@ -1,6 +1,30 @@
-// The steps behind the law that the destinations get their shares. Each stays close to every other,
-// and its surplus is the sum of how far it's ahead of each of them.
+// The terms and the steps of the law that the destinations get their shares. Each stays close to
+// every other, and its surplus is the sum of how far it's ahead of each of them.
 part of quotamatch
+
+pub spec fn Matcher.has_no_caps(self) -> Bool {
+  every _, member in @by_name { member.cap is none }
+}
+
+// Whether the item is eligible for every destination, with no two scores more than `spread` apart.
+pub spec fn Matcher.is_open_to_all(self, scores: Scores, spread: Int) -> Bool {
+  @knows_all(scores)
+    and (every name in @names() { scores.has(name) })
+    and every _, score in scores {
+      every _, other in scores { score - other <= spread }
+    }
+}
+
+// Let `slack` be (spread + 1) ÷ step, and `weight` be the destination's share ÷ the average share.
+// This says that it's over its target by less than weight × slack + 1 items, and under it by less
+// than weight × (slack + 1). Both sides are multiplied out, so that nothing is rounded.
+pub spec fn Matcher.is_near_target(self, name: Str, spread: Int) -> Bool {
+  member = @by_name.get(name) else return false
+  surplus = member.placed * @total_share - @placed * member.share
+  weight = @by_name.size * member.share
+  surplus * @step < weight * (spread + 1) + @total_share * @step
+    and -surplus * @step < weight * (spread + 1 + @step)
+}
 
 internal spec fn Matcher.is_balanced(self, spread: Int) -> Bool {
   every name, _ in @by_name {
