@@ -7,7 +7,16 @@
 
 pub module
 
-part changes, moves, proofs/counts, proofs/saving, proofs/lead, proofs/targets, proofs/weights
+part setup
+part saving
+part standings
+part changes
+part moves
+part proofs/counts
+part proofs/saving
+part proofs/lead
+part proofs/targets
+part proofs/weights
 
 import ./division { Quota, divide, is_too_many }
 import ./fine { units_above, units_below }
@@ -16,9 +25,6 @@ import ./pricing { Pricing, handicap_by_count, per_share, target_by_count }
 import ./reach
 
 must only panic explicitly
-
-// A count is a Size, so starting at half of its range leaves more room than any run could use up.
-const max_starting_count = 1 << 55
 
 // Shares and the step have 32 bits each, so that a handicap's whole part fits in 128 bits at any
 // count.
@@ -42,13 +48,6 @@ pub data Destination {
   carried: Carried? = none,
 }
 
-pub data Carried { handicap: Fine, target: Fine }
-
-// A whole number, and a fraction in units of 2^-126.
-pub type Fine = fine.Fine
-pub type Whole = fine.Whole
-pub type Fraction = fine.Fraction
-
 // Whether its cap allows another item, even if it's paused.
 pub fn Destination.has_room(self) -> Bool { is_below_cap(@placed, @cap) }
 
@@ -71,38 +70,8 @@ pub data Placement {
 pub type Unplaced = none_eligible | all_full
 pub type Outcome = placed(Placement) | unplaced(Unplaced)
 
-pub data Standing {
-  name: Text,
-  placed: Size,
-  // Its share of the items that were placed while it was on duty. The difference is its surplus or
-  // shortfall.
-  target: F64,
-  handicap: i128,
-  has_room: Bool,
-  is_paused: Bool = false,
-}
-
 pub type OutOfReach = reach.OutOfReach
 pub type Problem = reach.Problem
-
-pub type SetupError =
-  | no_destinations
-  | duplicate_name(Text)
-  | over_cap(Text)
-  | shares_too_large
-  | counts_too_large
-
-SetupError is Shown {
-  fn text(self) -> Text {
-    match self {
-      :no_destinations => "there has to be at least one destination"
-      :duplicate_name(name) => "two destinations are named {name}"
-      :over_cap(name) => "{name} already has more items than its cap"
-      :shares_too_large => "the shares add up to more than {max_total_share}"
-      :counts_too_large => "the destinations already have more than {max_starting_count} items"
-    }
-  }
-}
 
 pub data UnknownDestination { name: Text }
 
@@ -147,161 +116,9 @@ pub type Matcher {
   // Two Ints differ by less than 2^64, so this total can't overflow.
   claim 0 <= @given_up <= @placed * (1 << 64)
 
-// A step of about a hundredth of the range of the scores suits most uses. A larger one keeps closer
-// to the targets, and gives up more score.
-pub fn Matcher.new(destinations: [Destination], step: Step) -> Matcher fails SetupError {
-  // Every valid setup is accepted, and a refusal names a fault that the setup really has.
-  claim succeeds == is_valid_setup(destinations)
-  claim if fails SetupError(error) { has_fault(destinations, error) }
-
-  // The destinations are the ones that were given. Each has the handicap and target that it
-  // carried, or else those that its count gives.
-  claim if succeeds {
-    result.is_saved_as(destinations) and result.step == step and result.given_up == 0
-  }
-
-  claim if succeeds and (every each in destinations { each.carried is none }) {
-    if result.destinations() returns saved { saved == destinations }
-  }
-
-  // Counts that are carried over use up room, but they aren't among the items in the report on
-  // what's out of reach.
-  claim if succeeds { result.started_with(destinations) }
-  claim if succeeds {
-    result.items_seen() == 0 and every group: List<Text> {
-      result.items_eligible_for(group) == 0 and result.items_only_for(group) == 0
-    }
-  }
-
-  pricing = check_setup(destinations, step)
-  var by_name = Map<Text, Member>(), duty_share: Size = 0, open_share: Size = 0
-  for at, destination in destinations {
-    invariant by_name.size == at
-    invariant every done in 0..at {
-      by_name.keys()[done] == destinations[done].name
-        and starts_as(by_name.values()[done], destinations[done], pricing)
-    }
-
-    invariant by_name.values().sum(each => each.placed)
-      == destinations[..at].sum(each => each.placed)
-    invariant by_name.values().sum(each => each.share) == destinations[..at].sum(each => each.share)
-    invariant duty_share == by_name.values().sum(each => each.duty_share())
-    invariant open_share == by_name.values().sum(each => each.open_share())
-
-    start = destination.carried else pricing.by_count(destination.share, destination.placed)
-    joined = Member.new(destination, start, Meters {})
-    duty_share += joined.duty_share()
-    open_share += joined.open_share()
-    by_name[destination.name] = joined
-  }
-
-  matcher = Matcher {
-    by_name,
-    step,
-    total_share: pricing.total_share,
-    duty_share,
-    open_share,
-    placed: pricing.placed,
-    arrivals: reach.Tally.new(),
-  }
-
-  prove matcher.is_saved_as(destinations)
-  prove if (every each in destinations { each.carried is none }) { matcher.are_counts_enough() }
-  matcher
-}
-
-// Checks a setup, and adds it up.
-fn check_setup(destinations: [Destination], step: Step) -> Pricing fails SetupError {
-  claim succeeds == is_valid_setup(destinations)
-  claim if fails SetupError(error) { has_fault(destinations, error) }
-  claim if succeeds {
-    result.step == step
-      and result.size == destinations.size
-      and result.size <= result.total_share
-      and result.total_share == destinations.sum(each => each.share)
-      and result.placed == destinations.sum(each => each.placed)
-  }
-
-  if destinations.is_empty() { fail :no_destinations }
-
-  var names = Set<Text>(), total_share = 0, placed: Size = 0
-  for at, destination in destinations {
-    invariant every name in names {
-      any done in 0..at { destinations[done].name == name }
-    }
-
-    invariant every done in 0..at { names.has(destinations[done].name) }
-
-    name = destination.name
-    if names.has(name) { fail :duplicate_name(name) }
-    if destination.cap is some(cap) and destination.placed > cap { fail :over_cap(name) }
-    total_share = Share.of(total_share + destination.share) else fail :shares_too_large
-    if placed + destination.placed > max_starting_count { fail :counts_too_large }
-    placed += destination.placed
-    names.add(name)
-  }
-
-  Pricing { step, size: u32(destinations.size), total_share, placed }
-}
-
 fn Matcher.pricing(self) -> Pricing {
   Pricing { step: @step, size: u32(@by_name.size), total_share: @total_share, placed: @placed }
 }
-
-// The destinations as they stand now, in the order that they were given. They hold all that has
-// been learned, so a new matcher that's made from them makes the same choices. They have nothing
-// `carried` for as long as the counts are enough for that.
-pub fn Matcher.destinations(self) -> List<Destination> {
-  claim @is_saved_as(result)
-  claim every each in result { (each.carried is none) == @are_counts_enough() }
-
-  pricing = @pricing()
-  are_counts_enough =
-    @by_name.all((_, each) => each.carried(@meters) == pricing.by_count(each.share, each.placed))
-  @by_name.map(
-    (_, each) => each.destination(if are_counts_enough { none } else { each.carried(@meters) })
-  )
-}
-
-// How each destination is doing against its target, in the order that they were given.
-pub fn Matcher.standings(self) -> List<Standing> {
-  claim result.map(standing => standing.name) == @names()
-  claim every standing in result {
-    standing.placed == @by_name[standing.name].placed
-      and standing.has_room == @has_room_at(standing.name)
-      and standing.is_paused == not @is_on_duty(standing.name)
-      and standing.handicap == -@adjusted(standing.name, 0)
-  }
-
-  @by_name.map((name, member) => Standing {
-    name,
-    placed: member.placed,
-    target: @target_of(member),
-    handicap: @handicap_of(member),
-    has_room: member.has_room(),
-    is_paused: member.is_paused,
-  })
-}
-
-// A target that's a plain share is worked out as one, since the last bit of a float could differ.
-fn Matcher.target_of(self, member: Member) -> F64 {
-  target = member.target(@meters)
-  if target != @pricing().plain_target(member.share) { return target.to_float() }
-  F64(@placed) * F64(member.share) / F64(@total_share)
-}
-
-// The points that will be subtracted from this destination's next score, or none if there's no such
-// destination. It's negative while the destination is short of its target.
-pub fn Matcher.handicap(self, name: Str) -> i128? {
-  claim (result is not none) == @by_name.has(name)
-  claim if result is some(points) {
-    every score: Int { @adjusted(name, score) == score - points }
-  }
-
-  @handicap_of(try @by_name.get(name))
-}
-
-fn Matcher.handicap_of(self, member: Member) -> i128 { member.handicap(@meters).whole }
 
 // Says where an item would go, and changes nothing.
 pub fn Matcher.preview(self, scores: Scores) -> Outcome fails UnknownDestination {
@@ -565,27 +382,6 @@ fn Bid.beats(self, other: Bid) -> Bool {
 
 // The claims above are written in terms of these definitions, which are never compiled.
 
-// The limits are written out as the README gives them, so that a slip in a constant is caught.
-pub spec fn is_valid_setup(destinations: [Destination]) -> Bool {
-  destinations.size > 0
-    and destinations.all_distinct(each => each.name)
-    and (every each in destinations { not each.is_over_cap() })
-    and destinations.sum(each => each.share) < 1 << 32
-    and destinations.sum(each => each.placed) <= 1 << 55
-}
-
-pub spec fn has_fault(destinations: [Destination], error: SetupError) -> Bool {
-  match error {
-    :no_destinations => destinations.size == 0
-    :duplicate_name(name) => destinations.count(each => each.name == name) >= 2
-    :over_cap(name) => any each in destinations { each.name == name and each.is_over_cap() }
-    :shares_too_large => destinations.sum(each => each.share) >= 1 << 32
-    :counts_too_large => destinations.sum(each => each.placed) > 1 << 55
-  }
-}
-
-pub spec fn Destination.is_over_cap(self) -> Bool { @cap is some(cap) and @placed > cap }
-
 pub spec fn Matcher.names(self) -> [Text] { @by_name.keys() }
 
 pub spec fn Matcher.knows(self, name: Str) -> Bool { @by_name.has(name) }
@@ -652,46 +448,6 @@ internal spec fn Matcher.account_after(self, name: Str, outcome: Outcome) -> Acc
   }
 }
 
-// Whether the destination's handicap and target are those that its count gives.
-internal spec fn Matcher.is_by_count(self, each: Member) -> Bool {
-  each.account(@meters).handicap
-      == handicap_by_count(@step, @by_name.size, @total_share, @placed, each.share, each.placed)
-    and each.account(@meters).target == target_by_count(@total_share, @placed, each.share)
-}
-
-pub spec fn Matcher.are_counts_enough(self) -> Bool {
-  every _, each in @by_name { @is_by_count(each) }
-}
-
-// Whether these destinations say all that placing and the standings depend on.
-pub spec fn Matcher.is_saved_as(self, destinations: [Destination]) -> Bool {
-  @by_name.size == destinations.size and every at, saved in destinations {
-    each = @by_name.values()[at]
-    each.is_from(saved)
-      and if saved.carried is some(carried) {
-        each.account(@meters).handicap == carried.handicap.units()
-          and each.account(@meters).target == carried.target.units()
-      } else {
-        @is_by_count(each)
-      }
-  }
-}
-
-spec fn starts_as(each: Member, given: Destination, pricing: Pricing) -> Bool {
-  account = each.account(Meters {})
-  each.is_from(given)
-    and each.starting_count == given.placed
-    and account.part == 0
-    and account.items_on_duty == 0
-    and if given.carried is some(carried) {
-      account.is_from(carried)
-    } else {
-      account.handicap == handicap_by_count(
-        pricing.step, pricing.size, pricing.total_share, pricing.placed, each.share, each.placed,
-      ) and account.target == target_by_count(pricing.total_share, pricing.placed, each.share)
-    }
-}
-
 // Whether every item so far was divided among those who are now on duty, by their present shares.
 pub spec fn Matcher.is_by_share(self) -> Bool {
   every _, each in @by_name { each.part_offset.units() == 0 }
@@ -729,19 +485,6 @@ pub spec fn Matcher.is_right(self, scores: Scores, outcome: Outcome) -> Bool {
 
 pub spec fn Matcher.count(self, name: Str) -> Int {
   if @by_name.get(name) is some(each) { each.placed } else { 0 }
-}
-
-pub spec fn Matcher.started_with(self, destinations: [Destination]) -> Bool {
-  @by_name.size == destinations.size and every at, each in destinations {
-    now = @by_name.values()[at]
-    now.name == each.name
-      and now.share == each.share
-      and now.cap == each.cap
-      and now.is_paused == each.is_paused
-      and now.starting_count == each.placed
-      and now.part_offset.units() == 0
-      and now.on_duty_offset == 0
-  }
 }
 
 // Whether `top` is the highest score of an eligible destination with room.
