@@ -4,20 +4,15 @@
 // Each destination has a handicap, which is subtracted from its scores. It rises while the
 // destination gets more than its share and falls while it gets less, so it settles where the
 // destination wins just often enough.
+//
+// This file has `Destination` and `Matcher`, and each of a matcher's jobs has a file of its own.
+// They rest on member.stet, which is what's kept for one destination, and on pricing.stet, which is
+// how far an item moves it. The laws about several calls are in proved.stet.
 
 pub module
 
-part setup
-part placing
-part saving
-part standings
-part changes
-part moves
-part proofs/counts
-part proofs/saving
-part proofs/lead
-part proofs/targets
-part proofs/weights
+part setup, placing, standings, changes, moves, report, saving
+part proofs/counts, proofs/saving, proofs/lead, proofs/targets, proofs/weights
 
 import ./division { Quota, divide, is_too_many }
 import ./fine { units_above, units_below }
@@ -56,9 +51,6 @@ internal fn is_below_cap(placed: Size, cap: Size?) -> Bool {
   most = cap else return true
   placed < most
 }
-
-pub type OutOfReach = reach.OutOfReach
-pub type Problem = reach.Problem
 
 pub type Matcher {
   by_name: Map<Text, Member>,
@@ -101,112 +93,15 @@ fn Matcher.pricing(self) -> Pricing {
   Pricing { step: @step, size: u32(@by_name.size), total_share: @total_share, placed: @placed }
 }
 
-// `owed` is what a share of 1 is owed of the item.
-fn Matcher.count_for_report(edit self, scores: Scores, owed: Fine) {
-  proved require @has_eligible(scores)
-  claim identical(self, Matcher { ..old self, arrivals: @arrivals, meters: @meters })
-  claim @meters.fall == old @meters.fall
-    and @meters.placed_per_share == old @meters.placed_per_share
-  claim @meters.counted_per_share.units() == (old @meters).counted_per_share.units() + owed.units()
-  claim @items_seen() == (old self).items_seen() + 1
-  claim every group: List<Text> {
-    @items_eligible_for(group)
-      == (old self).items_eligible_for(group)
-        + (if @is_eligible_for(scores, group) { 1 } else { 0 })
-  }
-
-  claim every group: List<Text> {
-    @items_only_for(group)
-      == (old self).items_only_for(group) + (if @is_only_for(scores, group) { 1 } else { 0 })
-  }
-
-  positions = @positions_on_duty(scores)
-  prove every group: List<Text> {
-    reach.touches(positions, @names(), group) == @is_eligible_for(scores, group)
-  }
-
-  prove every group: List<Text> {
-    reach.is_inside(positions, @names(), group) == @is_only_for(scores, group)
-  }
-
-  @arrivals.add(positions)
-  @meters.counted_per_share = @meters.counted_per_share.plus(owed)
-  @meters.counted = @arrivals.total
-}
-
-fn Matcher.positions_on_duty(self, scores: Scores) -> List<u32> {
-  claim every position in result {
-    position < @by_name.size and scores.has(@names()[position]) and @is_on_duty(@names()[position])
-  }
-
-  claim every name, _ in scores {
-    if @is_on_duty(name) {
-      any position in result { position < @by_name.size and @names()[position] == name }
-    }
-  }
-
-  var positions = List<u32>()
-  positions.reserve(scores.size)
-  for name, _ in scores {
-    position = @by_name.position(name) else panic("preview checked the names")
-    if not @by_name.value_at(position).is_paused { positions.push(u32(position)) }
-  }
-
-  positions
-}
-
-// The targets that eligibility has ruled out, for the items that this matcher has seen. A target is
-// a share of the items that arrived while the destination was on duty, but no more than it has room
-// for, and what doesn't fit is shared among the others. It's empty if those items could have been
-// assigned so that each destination got its target, rounded up or down. Scores play no part.
-//
-// Each group is followed by those of its members that are out of reach even alone.
-//
-// This solves two flow problems, so call it for a report, and not for each item.
-pub fn Matcher.out_of_reach(self) -> List<OutOfReach> {
-  claim every found in result {
-    @arrivals.bears_out(found, @quotas(), divide(@arrivals.total, @quotas()))
-  }
-
-  claim every found in result { reach.has_room_for(found, @quotas()) }
-
-  // A team that's simply full isn't blamed for the items that it has no room for.
-  claim if is_too_many(@items_seen(), @quotas()) {
-    every found in result { found.problem == :too_few_eligible }
-  }
-
-  @arrivals.out_of_reach(@quotas())
-}
-
-internal fn Matcher.quotas(self) -> List<Quota> {
-  claim result.size == @by_name.size
-  claim every at, quota in result { @is_quota_of(quota, @by_name.values()[at]) }
-
-  // The weights are in just the same proportion as the parts, however small those are.
-  claim every at, quota in result {
-    every other_at, other in result {
-      quota.weight.units() * @by_name.values()[other_at].account(@meters).part
-        == other.weight.units() * @by_name.values()[at].account(@meters).part
-    }
-  } by {
-    weights_follow_parts(self, quota, @by_name.values()[at], other, @by_name.values()[other_at])
-  }
-
-  // If every item was divided by the present shares, they're the weights, and nothing is rounded.
-  is_by_share = @by_name.all((_, each) => each.part_offset == Fine {})
-  @by_name.map(
-    (_, each) => each.quota(
-      if is_by_share { Fine { whole: each.duty_share() } } else { each.part(@meters) },
-      @meters,
-    )
-  )
-}
-
-// The claims above are written in terms of these definitions, which are never compiled.
+// The claims in all of this module's files use these definitions, which are never compiled.
 
 pub spec fn Matcher.names(self) -> [Text] { @by_name.keys() }
 
 pub spec fn Matcher.knows(self, name: Str) -> Bool { @by_name.has(name) }
+
+pub spec fn Matcher.count(self, name: Str) -> Int {
+  if @by_name.get(name) is some(each) { each.placed } else { 0 }
+}
 
 pub spec fn Matcher.has_room_at(self, name: Str) -> Bool {
   member = @by_name.get(name) else return false
@@ -227,44 +122,4 @@ internal spec fn Matcher.account(self, name: Str) -> Account {
   each = @by_name.get(name)
     else return Account { handicap: 0, target: 0, part: 0, items_on_duty: 0 }
   each.account(@meters)
-}
-
-// Whether every item so far was divided among those who are now on duty, by their present shares.
-pub spec fn Matcher.is_by_share(self) -> Bool {
-  every _, each in @by_name { each.part_offset.units() == 0 }
-}
-
-// The weight is the destination's part, or its share if the parts are in proportion to those.
-internal spec fn Matcher.is_quota_of(self, quota: Quota, each: Member) -> Bool {
-  quota.name == each.name
-    and quota.room == each.room(@meters)
-    and quota.weight.units()
-      == if @is_by_share() { each.duty_share() * (1 << 126) } else { each.account(@meters).part }
-}
-
-pub spec fn Matcher.count(self, name: Str) -> Int {
-  if @by_name.get(name) is some(each) { each.placed } else { 0 }
-}
-
-// How many items have arrived that had an eligible destination.
-pub spec fn Matcher.items_seen(self) -> Int { @arrivals.total }
-
-// How many of them were eligible for at least one of the group.
-pub spec fn Matcher.items_eligible_for(self, group: [Text]) -> Int {
-  @arrivals.eligible_for(@names(), group)
-}
-
-pub spec fn Matcher.is_eligible_for(self, scores: Scores, group: [Text]) -> Bool {
-  any name, _ in scores { @is_on_duty(name) and group.has(name) }
-}
-
-// How many of them were eligible for nobody outside the group.
-pub spec fn Matcher.items_only_for(self, group: [Text]) -> Int {
-  @arrivals.only_for(@names(), group)
-}
-
-pub spec fn Matcher.is_only_for(self, scores: Scores, group: [Text]) -> Bool {
-  @has_eligible(scores) and every name, _ in scores {
-    if @is_on_duty(name) { group.has(name) }
-  }
 }
