@@ -77,14 +77,15 @@ pub fn Tally.out_of_reach(self, quotas: [Quota]) -> List<OutOfReach> {
   }
 
   division = divide(@total, quotas)
-  starved = @starved(quotas, division)
+  too_few = @too_few_eligible(quotas, division)
 
   // A full team has too many items whoever is eligible for them.
-  if division.is_team_full() { starved } else { starved + @flooded(quotas, division) }
+  if division.is_team_full() { return too_few }
+  too_few + @too_many_exclusive(quotas, division)
 }
 
 // Each destination asks the sets that it's in for its target.
-fn Tally.starved(self, quotas: [Quota], division: Division) -> List<OutOfReach> {
+fn Tally.too_few_eligible(self, quotas: [Quota], division: Division) -> List<OutOfReach> {
   proved require quotas.all_distinct(quota => quota.name)
   claim every found in result { @bears_out(found, quotas, division) }
   claim every found in result { found.problem == :too_few_eligible }
@@ -106,9 +107,9 @@ fn Tally.starved(self, quotas: [Quota], division: Division) -> List<OutOfReach> 
 
   counts = @counts.values()
   groups = bottlenecks.find(senders, counts)
-    .flat_map(group => [group] + starved_members(senders, counts, group))
+    .flat_map(group => [group] + members_with_too_few(senders, counts, group))
   prove every group in groups {
-    @is_starved(
+    @has_too_few_eligible(
       quotas,
       division,
       names_of(quotas, group.senders),
@@ -116,7 +117,7 @@ fn Tally.starved(self, quotas: [Quota], division: Division) -> List<OutOfReach> 
       sum_at(counts, group.receivers),
     )
   } by {
-    starved_is_true(self, quotas, division, targets, senders, group)
+    too_few_is_true(self, quotas, division, targets, senders, group)
   }
 
   groups.map(group => OutOfReach {
@@ -129,7 +130,7 @@ fn Tally.starved(self, quotas: [Quota], division: Division) -> List<OutOfReach> 
 
 // The members that were eligible for fewer items than their own targets. A group of one has none,
 // since its own line says that.
-fn starved_members(senders: [Sender], counts: [Size], group: Bottleneck) -> List<Bottleneck> {
+fn members_with_too_few(senders: [Sender], counts: [Size], group: Bottleneck) -> List<Bottleneck> {
   claim every member in result { is_bottleneck(senders, counts, member) }
 
   if group.senders.size == 1 { return [] }
@@ -137,7 +138,7 @@ fn starved_members(senders: [Sender], counts: [Size], group: Bottleneck) -> List
 }
 
 // Each set sends its items to its destinations, which take no more than their targets.
-fn Tally.flooded(self, quotas: [Quota], division: Division) -> List<OutOfReach> {
+fn Tally.too_many_exclusive(self, quotas: [Quota], division: Division) -> List<OutOfReach> {
   proved require quotas.all_distinct(quota => quota.name)
   claim every found in result { @bears_out(found, quotas, division) }
 
@@ -145,9 +146,9 @@ fn Tally.flooded(self, quotas: [Quota], division: Division) -> List<OutOfReach> 
   senders = @counts.map((eligible, amount) => Sender { amount, receivers: eligible })
   counts = @counts.values()
   groups = bottlenecks.find(senders, targets)
-    .flat_map(group => [group] + flooded_members(senders, targets, group))
+    .flat_map(group => [group] + members_with_too_many(senders, targets, group))
   prove every group in groups {
-    @is_flooded(
+    @has_too_many_exclusive(
       quotas,
       division,
       names_of(quotas, group.receivers),
@@ -155,7 +156,7 @@ fn Tally.flooded(self, quotas: [Quota], division: Division) -> List<OutOfReach> 
       sum_at(counts, group.senders),
     )
   } by {
-    flooded_is_true(self, quotas, division, targets, senders, group)
+    too_many_is_true(self, quotas, division, targets, senders, group)
   }
 
   groups.map(group => OutOfReach {
@@ -168,7 +169,11 @@ fn Tally.flooded(self, quotas: [Quota], division: Division) -> List<OutOfReach> 
 
 // The members that had more items to themselves than their own targets. Those items are a set of
 // one, and the sets are in the order that they arrived, which isn't the destinations' order.
-fn flooded_members(senders: [Sender], targets: [Size], group: Bottleneck) -> List<Bottleneck> {
+fn members_with_too_many(
+  senders: [Sender],
+  targets: [Size],
+  group: Bottleneck,
+) -> List<Bottleneck> {
   claim every member in result { is_bottleneck(senders, targets, member) }
 
   if group.receivers.size == 1 { return [] }
@@ -210,13 +215,13 @@ pub spec fn Tally.only_for(self, names: [Text], group: [Text]) -> Int {
 pub spec fn Tally.bears_out(self, found: OutOfReach, quotas: [Quota], division: Division) -> Bool {
   match found.problem {
     :too_few_eligible =>
-      @is_starved(quotas, division, found.destinations, found.target, found.closest)
+      @has_too_few_eligible(quotas, division, found.destinations, found.target, found.closest)
     :too_many_exclusive =>
-      @is_flooded(quotas, division, found.destinations, found.target, found.closest)
+      @has_too_many_exclusive(quotas, division, found.destinations, found.target, found.closest)
   }
 }
 
-pub spec fn Tally.is_starved(
+pub spec fn Tally.has_too_few_eligible(
   self,
   quotas: [Quota],
   division: Division,
@@ -228,7 +233,7 @@ pub spec fn Tally.is_starved(
     and target == quotas.sum(each => if group.has(each.name) { division.low(each) } else { 0 })
 }
 
-pub spec fn Tally.is_flooded(
+pub spec fn Tally.has_too_many_exclusive(
   self,
   quotas: [Quota],
   division: Division,

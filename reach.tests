@@ -305,12 +305,12 @@ fn check_against_every_assignment(found: [OutOfReach], team: [Destination], item
   check_members(found, team, items.map(item => (item[..], 1)))
 
   // No group is left out: together they account for all that the best assignment misses by.
-  starved = groups_in(found).filter(group => group.problem == :too_few_eligible)
-  flooded = groups_in(found).filter(group => group.problem == :too_many_exclusive)
-  expect starved.sum(group => group.target - group.closest)
+  too_few = groups_in(found).filter(group => group.problem == :too_few_eligible)
+  too_many = groups_in(found).filter(group => group.problem == :too_many_exclusive)
+  expect too_few.sum(group => group.target - group.closest)
     == possible.map(counts => positions.sum(at => max(low[at] - counts[at], 0))).min()
   least_excess = possible.map(counts => positions.sum(at => max(counts[at] - high[at], 0))).min()
-  expect flooded.sum(group => group.closest - group.target)
+  expect too_many.sum(group => group.closest - group.target)
     == if is_team_full { 0 } else { least_excess }
 }
 
@@ -431,10 +431,10 @@ test "the report agrees with trying every group of eight destinations" (
     }
   }
 
-  starved = groups_in(found).filter(group => group.problem == :too_few_eligible)
-  flooded = groups_in(found).filter(group => group.problem == :too_many_exclusive)
-  expect starved.sum(group => group.target - group.closest) == worst_shortfall
-  expect flooded.sum(group => group.closest - group.target)
+  too_few = groups_in(found).filter(group => group.problem == :too_few_eligible)
+  too_many = groups_in(found).filter(group => group.problem == :too_many_exclusive)
+  expect too_few.sum(group => group.target - group.closest) == worst_shortfall
+  expect too_many.sum(group => group.closest - group.target)
     == if targets.is_team_full { 0 } else { worst_excess }
 }
 
@@ -589,7 +589,7 @@ test "many large groups that are out of reach are all reported" {
   for _ in 0..rest { _ = matcher.assign(Scores.of_pairs([("head office", 0)])) }
 
   // Those at the ends of a chain have only one neighbor, so they're short even alone.
-  starved = teams.flat_map(
+  too_few = teams.flat_map(
     team => [team, team.first_items(1), team.last_items(1)].map(group => OutOfReach {
       problem: :too_few_eligible,
       destinations: group,
@@ -598,12 +598,12 @@ test "many large groups that are out of reach are all reported" {
     })
   )
 
-  flooded = OutOfReach {
+  too_many = OutOfReach {
     problem: :too_many_exclusive,
     destinations: ["head office"],
     target: 10,
     closest: rest,
   }
 
-  expect matcher.out_of_reach() == starved + [flooded]
+  expect matcher.out_of_reach() == too_few + [too_many]
 }

@@ -12,7 +12,7 @@ spec fn asks(senders: [Sender], eligible: [u32], set: Int) -> Bool {
   }
 }
 
-proof fn starved_is_true(
+proof fn too_few_is_true(
   tally: Tally,
   quotas: [Quota],
   division: Division,
@@ -27,7 +27,7 @@ proof fn starved_is_true(
   require every at, sender in senders { sender.amount == targets[at] }
   require every set, eligible in tally.counts.keys() { asks(senders, eligible, set) }
   require is_bottleneck(senders, tally.counts.values(), group)
-  claim tally.is_starved(
+  claim tally.has_too_few_eligible(
     quotas,
     division,
     names_of(quotas, group.senders),
@@ -58,7 +58,7 @@ proof fn starved_is_true(
   )
 }
 
-proof fn flooded_is_true(
+proof fn too_many_is_true(
   tally: Tally,
   quotas: [Quota],
   division: Division,
@@ -75,7 +75,7 @@ proof fn flooded_is_true(
   }
 
   require is_bottleneck(senders, targets, group)
-  claim tally.is_flooded(
+  claim tally.has_too_many_exclusive(
     quotas,
     division,
     names_of(quotas, group.receivers),

@@ -7,7 +7,7 @@ pub proof fn plain_shares_are_not_nudged(division: Division, quota: Quota) {
   require 0 < division.weights.whole < 1 << 32, not division.overfills(quota)
 
   spec shares = division.weights.whole
-  spec scaled_part = division.items * quota.weight.whole
-  claim 0 <= scaled_part - division.low(quota) * shares < shares
-  claim 0 <= division.high(quota) * shares - scaled_part < shares
+  spec scaled_target = division.items * quota.weight.whole
+  claim 0 <= scaled_target - division.low(quota) * shares < shares
+  claim 0 <= division.high(quota) * shares - scaled_target < shares
 }
