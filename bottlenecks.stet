@@ -1,56 +1,53 @@
-// Finds the senders that have more to send than all of their receivers can take.
+// Finds the groups of batches that have more items than all of their bins can take. reach.stet says
+// what those stand for, and packing.stet fits them together.
 //
-// Trying every group of senders would take exponential time. But once as much as possible has been
-// sent, the nodes that the leftovers can still be rerouted to are exactly the ones in a bottleneck.
+// Trying every group of batches would take exponential time. But once as much as possible has been
+// packed, the batches and bins that the leftovers can still be moved to are exactly the ones in a
+// bottleneck. Those are called stuck.
 
 import graph
 import ./packing { Batch }
 import ./lookup { item_at, id_of }
 
-// A sender has `amount` to send, and may split it among any of its `receivers`, which are positions
-// in the list of receivers.
-pub data Sender { amount: Size, receivers: List<u32> }
+// These batches can go in only these bins, which can't take all of their items. Both are positions,
+// in rising order.
+pub data Bottleneck { batches: List<Int>, bins: List<Int> }
 
-// These senders can reach only these receivers, which can't take all that they have. Both are
-// positions, in rising order.
-pub data Bottleneck { senders: List<Int>, receivers: List<Int> }
-
-// `room` is how much each receiver can take. The result is empty if everything can be sent.
-// Otherwise it has the senders that could be left with something when as much as possible is sent,
-// grouped by the receivers that they compete for.
-pub fn find(senders: [Sender], room: [Size]) -> List<Bottleneck> {
-  claim every group in result { is_bottleneck(senders, room, group) }
+// `sizes` is how many items each bin can take. The result is empty if everything fits. Otherwise it
+// has the batches that could have something left over in a best packing, grouped by the bins that
+// they compete for.
+pub fn find(batches: [Batch], sizes: [Size]) -> List<Bottleneck> {
+  claim every group in result { is_bottleneck(batches, sizes, group) }
 
   // The search is too much to prove, but its answer is quick to check.
-  groups = search(senders, room)
-  if not groups.all(group => passes_check(senders, room, group)) {
+  groups = search(batches, sizes)
+  if not groups.all(group => passes_check(batches, sizes, group)) {
     panic("a maximum flow leaves only real bottlenecks")
   }
 
   groups
 }
 
-// The bottleneck that one sender makes by itself, or none if its receivers could take all that it
-// has. They have to be in rising order.
-pub fn alone(senders: [Sender], room: [Size], position: Int) -> Bottleneck? {
-  claim if result is some(group) { is_bottleneck(senders, room, group) }
+// The bottleneck that one batch makes by itself, or none if its bins could take all of its items.
+// They have to be in rising order.
+pub fn alone(batches: [Batch], sizes: [Size], position: Int) -> Bottleneck? {
+  claim if result is some(group) { is_bottleneck(batches, sizes, group) }
 
-  Sender { amount, receivers } = item_at(senders, position)
-  if receivers.sum(at => i128(item_at(room, at))) >= amount { return none }
-  group = Bottleneck { senders: [position], receivers: receivers.map(at => Int(at)) }
-  if not passes_check(senders, room, group) { panic("a sender's receivers are in rising order") }
+  Batch { items, bins } = item_at(batches, position)
+  if bins.sum(at => i128(item_at(sizes, at))) >= items { return none }
+  group = Bottleneck { batches: [position], bins: bins.map(at => Int(at)) }
+  if not passes_check(batches, sizes, group) { panic("a batch's bins are in rising order") }
   group
 }
 
-fn passes_check(senders: [Sender], room: [Size], group: Bottleneck) -> Bool {
-  claim result == is_bottleneck(senders, room, group)
+fn passes_check(batches: [Batch], sizes: [Size], group: Bottleneck) -> Bool {
+  claim result == is_bottleneck(batches, sizes, group)
 
-  if not are_positions(group.senders, senders.size) { return false }
-  if not are_positions(group.receivers, room.size) { return false }
-  receivers = Set.of(group.receivers)
-  group.senders.all(at => senders[at].receivers.all(receiver => receivers.has(Int(receiver))))
-    and group.senders.sum(at => i128(senders[at].amount))
-      > group.receivers.sum(at => i128(room[at]))
+  if not are_positions(group.batches, batches.size) { return false }
+  if not are_positions(group.bins, sizes.size) { return false }
+  bins = Set.of(group.bins)
+  group.batches.all(at => batches[at].bins.all(bin => bins.has(Int(bin))))
+    and group.batches.sum(at => i128(batches[at].items)) > group.bins.sum(at => i128(sizes[at]))
 }
 
 // Whether these are positions in a list of that size, in rising order.
@@ -61,68 +58,62 @@ fn are_positions(positions: [Int], size: Size) -> Bool {
     and every at in 1..positions.size { positions[at - 1] < positions[at] }
 }
 
-fn search(senders: [Sender], room: [Size]) -> List<Bottleneck> {
-  // The senders are the first nodes, and the receivers follow them.
-  first_receiver = senders.size
-  is_stuck = stuck_nodes(senders, room)
+fn search(batches: [Batch], sizes: [Size]) -> List<Bottleneck> {
+  // The batches are the first nodes, and the bins follow them.
+  first_bin = batches.size
+  is_stuck = stuck_nodes(batches, sizes)
   var rivals = graph.UnionFind.new()
-  for node, sender in senders {
+  for node, batch in batches {
     if not item_at(is_stuck, node) { continue }
-    for receiver in sender.receivers {
-      _ = rivals.union(id_of(node), id_of(first_receiver + receiver))
-    }
+    for bin in batch.bins { _ = rivals.union(id_of(node), id_of(first_bin + bin)) }
   }
 
   var groups = Map<Size, Bottleneck>()
-  for node, root in rivals.labels(senders.size + room.size) {
+  for node, root in rivals.labels(batches.size + sizes.size) {
     if not item_at(is_stuck, node) { continue }
-    edit group = groups.get_or_insert(root, Bottleneck { senders: [], receivers: [] })
-    if node < first_receiver {
-      group.senders.push(node)
-    } else {
-      group.receivers.push(node - first_receiver)
-    }
+    edit group = groups.get_or_insert(root, Bottleneck { batches: [], bins: [] })
+    if node < first_bin { group.batches.push(node) } else { group.bins.push(node - first_bin) }
   }
 
   groups.values()
 }
 
-// Sends as much as possible, and says for each node whether the leftovers can be rerouted to it.
-// Packing is quickest when the bins are few, so they're whichever side is smaller.
-fn stuck_nodes(senders: [Sender], room: [Size]) -> List<Bool> {
-  if room.size <= senders.size {
-    stuck_with_receivers_as_bins(senders, room)
+// Says for each batch, and then for each bin, whether it's stuck. Packing is quickest when the bins
+// are few, so if they outnumber the batches, the two swap roles.
+fn stuck_nodes(batches: [Batch], sizes: [Size]) -> List<Bool> {
+  if sizes.size <= batches.size {
+    stuck_by_packing(batches, sizes)
   } else {
-    stuck_with_senders_as_bins(senders, room)
+    stuck_by_packing_swapped(batches, sizes)
   }
 }
 
-fn stuck_with_receivers_as_bins(senders: [Sender], room: [Size]) -> List<Bool> {
-  batches = senders.map(sender => Batch { items: sender.amount, bins: sender.receivers })
-  is_stuck = packing.crowded_bins(batches, room)
+fn stuck_by_packing(batches: [Batch], sizes: [Size]) -> List<Bool> {
+  is_stuck = packing.crowded_bins(batches, sizes)
   batches.map(batch => batch.items > 0 and batch.bins.all(at => item_at(is_stuck, at))) + is_stuck
 }
 
-// Here each receiver shares out its room, and a sender is stuck if it could be left short.
-fn stuck_with_senders_as_bins(senders: [Sender], room: [Size]) -> List<Bool> {
-  var batches = room.map(items => Batch { items, bins: [] })
-  for node, sender in senders {
-    for receiver in sender.receivers { item_at(edit batches, receiver).bins.push(id_of(node)) }
+// Here each bin shares out its room among the batches that could use it, and a batch is stuck if it
+// could be left short.
+fn stuck_by_packing_swapped(batches: [Batch], sizes: [Size]) -> List<Bool> {
+  var swapped = sizes.map(items => Batch { items, bins: [] })
+  for node, batch in batches {
+    for bin in batch.bins { item_at(edit swapped, bin).bins.push(id_of(node)) }
   }
 
-  is_stuck = packing.short_bins(batches, senders.map(sender => sender.amount))
-  is_stuck + batches.map(batch => batch.bins.any(at => item_at(is_stuck, at)))
+  is_stuck = packing.short_bins(swapped, batches.map(batch => batch.items))
+  is_stuck + swapped.map(each => each.bins.any(at => item_at(is_stuck, at)))
 }
 
 // The claims above are written in terms of these definitions, which are never compiled.
 
-pub spec fn is_bottleneck(senders: [Sender], room: [Size], group: Bottleneck) -> Bool {
-  are_rising_below(group.senders, senders.size)
-    and are_rising_below(group.receivers, room.size)
-    and (every at in group.senders {
-      every receiver in senders[at].receivers { group.receivers.has(receiver) }
+pub spec fn is_bottleneck(batches: [Batch], sizes: [Size], group: Bottleneck) -> Bool {
+  are_rising_below(group.batches, batches.size)
+    and are_rising_below(group.bins, sizes.size)
+    and (every at in group.batches {
+      every bin in batches[at].bins { group.bins.has(bin) }
     })
-    and sum_at(senders.map(sender => sender.amount), group.senders) > sum_at(room, group.receivers)
+    and sum_at(batches.map(batch => batch.items), group.batches) > sum_at(sizes, group.bins)
 }
 
 pub spec fn are_rising_below(positions: [Int], size: Int) -> Bool {

@@ -1,4 +1,5 @@
-// Puts batches of items into bins, so that as few items as possible are left over.
+// Puts batches of items into bins, so that as few items as possible are left over. This is the last
+// step of the report, and bottlenecks.stet makes its groups from the answer.
 //
 // Every item goes into a bin at the start, and any surplus is then passed from bin to bin, by the
 // push-relabel method. The graph package's `max_flow` would go over every batch once for each

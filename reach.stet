@@ -1,10 +1,15 @@
 // Works out which targets no assignment could have met, from who was eligible for each item.
+//
+// It gets the targets from division.stet, and then asks bottlenecks.stet two questions, each about
+// fitting batches into bins. Can every target be made up from the items that it was eligible for?
+// And can every item go to someone without taking them over their target?
 
 part proofs/groups
 
-import ./bottlenecks { Bottleneck, Sender, are_rising_below, is_bottleneck, sum_at }
+import ./bottlenecks { Bottleneck, are_rising_below, is_bottleneck, sum_at }
 import ./division { Division, Quota, divide, is_too_many }
 import ./lookup { id_of, item_at }
+import ./packing { Batch }
 
 pub type Problem = too_few_eligible | too_many_exclusive
 
@@ -84,103 +89,100 @@ pub fn Tally.out_of_reach(self, quotas: [Quota]) -> List<OutOfReach> {
   too_few + @too_many_exclusive(quotas, division)
 }
 
-// Each destination asks the sets that it's in for its target.
+// Each destination's target is a batch. Its bins are the sets that it's in, and each of those is as
+// large as the number of items that came with it.
 fn Tally.too_few_eligible(self, quotas: [Quota], division: Division) -> List<OutOfReach> {
   proved require quotas.all_distinct(quota => quota.name)
   claim every found in result { @bears_out(found, quotas, division) }
   claim every found in result { found.problem == :too_few_eligible }
 
   targets = quotas.map(quota => division.target(quota, :floor))
-  var senders = targets.map(amount => Sender { amount, receivers: [] })
+  var batches = targets.map(items => Batch { items, bins: [] })
   spec sets = @counts.keys()
   for set, eligible in @counts.keys() {
-    invariant every done in 0..set { asks(senders, sets[done], done) }
+    invariant every done in 0..set { has_bin(batches, sets[done], done) }
 
     set_id = id_of(set)
     for position in eligible {
-      invariant senders.size == targets.size,
-        every at, sender in senders { sender.amount == targets[at] }
+      invariant batches.size == targets.size,
+        every at, batch in batches { batch.items == targets[at] }
 
-      item_at(edit senders, position).receivers.push(set_id)
+      item_at(edit batches, position).bins.push(set_id)
     }
   }
 
   counts = @counts.values()
-  groups = bottlenecks.find(senders, counts)
-    .flat_map(group => [group] + members_with_too_few(senders, counts, group))
+  groups = bottlenecks.find(batches, counts)
+    .flat_map(group => [group] + members_with_too_few(batches, counts, group))
   prove every group in groups {
     @has_too_few_eligible(
       quotas,
       division,
-      names_of(quotas, group.senders),
-      sum_at(targets, group.senders),
-      sum_at(counts, group.receivers),
+      names_of(quotas, group.batches),
+      sum_at(targets, group.batches),
+      sum_at(counts, group.bins),
     )
   } by {
-    too_few_is_true(self, quotas, division, targets, senders, group)
+    too_few_is_true(self, quotas, division, targets, batches, group)
   }
 
   groups.map(group => OutOfReach {
     problem: :too_few_eligible,
-    destinations: names_at(quotas, group.senders),
-    target: total_at(targets, group.senders),
-    closest: total_at(counts, group.receivers),
+    destinations: names_at(quotas, group.batches),
+    target: total_at(targets, group.batches),
+    closest: total_at(counts, group.bins),
   })
 }
 
 // The members that were eligible for fewer items than their own targets. A group of one has none,
 // since its own line says that.
-fn members_with_too_few(senders: [Sender], counts: [Size], group: Bottleneck) -> List<Bottleneck> {
-  claim every member in result { is_bottleneck(senders, counts, member) }
+fn members_with_too_few(batches: [Batch], counts: [Size], group: Bottleneck) -> List<Bottleneck> {
+  claim every member in result { is_bottleneck(batches, counts, member) }
 
-  if group.senders.size == 1 { return [] }
-  group.senders.filter_map(position => bottlenecks.alone(senders, counts, position))
+  if group.batches.size == 1 { return [] }
+  group.batches.filter_map(position => bottlenecks.alone(batches, counts, position))
 }
 
-// Each set sends its items to its destinations, which take no more than their targets.
+// Each set's items are a batch. Its bins are its destinations, each as large as its target.
 fn Tally.too_many_exclusive(self, quotas: [Quota], division: Division) -> List<OutOfReach> {
   proved require quotas.all_distinct(quota => quota.name)
   claim every found in result { @bears_out(found, quotas, division) }
 
   targets = quotas.map(quota => division.target(quota, :ceiling))
-  senders = @counts.map((eligible, amount) => Sender { amount, receivers: eligible })
+  batches = @counts.map((eligible, items) => Batch { items, bins: eligible })
   counts = @counts.values()
-  groups = bottlenecks.find(senders, targets)
-    .flat_map(group => [group] + members_with_too_many(senders, targets, group))
+  groups = bottlenecks.find(batches, targets)
+    .flat_map(group => [group] + members_with_too_many(batches, targets, group))
   prove every group in groups {
     @has_too_many_exclusive(
       quotas,
       division,
-      names_of(quotas, group.receivers),
-      sum_at(targets, group.receivers),
-      sum_at(counts, group.senders),
+      names_of(quotas, group.bins),
+      sum_at(targets, group.bins),
+      sum_at(counts, group.batches),
     )
   } by {
-    too_many_is_true(self, quotas, division, targets, senders, group)
+    too_many_is_true(self, quotas, division, targets, batches, group)
   }
 
   groups.map(group => OutOfReach {
     problem: :too_many_exclusive,
-    destinations: names_at(quotas, group.receivers),
-    target: total_at(targets, group.receivers),
-    closest: total_at(counts, group.senders),
+    destinations: names_at(quotas, group.bins),
+    target: total_at(targets, group.bins),
+    closest: total_at(counts, group.batches),
   })
 }
 
 // The members that had more items to themselves than their own targets. Those items are a set of
 // one, and the sets are in the order that they arrived, which isn't the destinations' order.
-fn members_with_too_many(
-  senders: [Sender],
-  targets: [Size],
-  group: Bottleneck,
-) -> List<Bottleneck> {
-  claim every member in result { is_bottleneck(senders, targets, member) }
+fn members_with_too_many(batches: [Batch], targets: [Size], group: Bottleneck) -> List<Bottleneck> {
+  claim every member in result { is_bottleneck(batches, targets, member) }
 
-  if group.receivers.size == 1 { return [] }
-  group.senders
-    .filter(set => item_at(senders, set).receivers.size == 1)
-    .filter_map(set => bottlenecks.alone(senders, targets, set))
-    .sorted_by(member => member.receivers)
+  if group.bins.size == 1 { return [] }
+  group.batches
+    .filter(set => item_at(batches, set).bins.size == 1)
+    .filter_map(set => bottlenecks.alone(batches, targets, set))
+    .sorted_by(member => member.bins)
 }
 
 fn names_at(quotas: [Quota], positions: [Int]) -> List<Text> {

@@ -5,10 +5,10 @@ spec fn names_of(quotas: [Quota], positions: [Int]) -> [Text] {
   positions.map(position => if quotas.get(position) is some(each) { each.name } else { "" })
 }
 
-// Whether each destination in `eligible` asks the set at position `set` for items.
-spec fn asks(senders: [Sender], eligible: [u32], set: Int) -> Bool {
+// Whether each destination in `eligible` has the set at position `set` among its bins.
+spec fn has_bin(batches: [Batch], eligible: [u32], set: Int) -> Bool {
   every position in eligible {
-    position < senders.size and any receiver in senders[position].receivers { receiver == set }
+    position < batches.size and any bin in batches[position].bins { bin == set }
   }
 }
 
@@ -17,44 +17,44 @@ proof fn too_few_is_true(
   quotas: [Quota],
   division: Division,
   targets: [Size],
-  senders: [Sender],
+  batches: [Batch],
   group: Bottleneck,
 ) {
   require quotas.all_distinct(each => each.name)
-  require targets.size == quotas.size, senders.size == targets.size
+  require targets.size == quotas.size, batches.size == targets.size
   require every at, each in quotas { targets[at] == division.low(each) }
 
-  require every at, sender in senders { sender.amount == targets[at] }
-  require every set, eligible in tally.counts.keys() { asks(senders, eligible, set) }
-  require is_bottleneck(senders, tally.counts.values(), group)
+  require every at, batch in batches { batch.items == targets[at] }
+  require every set, eligible in tally.counts.keys() { has_bin(batches, eligible, set) }
+  require is_bottleneck(batches, tally.counts.values(), group)
   claim tally.has_too_few_eligible(
     quotas,
     division,
-    names_of(quotas, group.senders),
-    sum_at(targets, group.senders),
-    sum_at(tally.counts.values(), group.receivers),
+    names_of(quotas, group.batches),
+    sum_at(targets, group.batches),
+    sum_at(tally.counts.values(), group.bins),
   )
 
   names = quotas.map(each => each.name)
-  members = names_of(quotas, group.senders)
+  members = names_of(quotas, group.batches)
   entries = tally.counts.entry_list()
 
-  // Every set that has one of the group in it is among the bottleneck's receivers.
+  // Every set that has one of the group in it is among the bottleneck's bins.
   prove every set, entry in entries {
-    if touches(entry.key, names, members) { group.receivers.has(set) }
+    if touches(entry.key, names, members) { group.bins.has(set) }
   }
 
   compare_sums(
     entries,
     entry => if touches(entry.key, names, members) { entry.value } else { 0 },
     tally.counts.values(),
-    group.receivers,
+    group.bins,
   )
   compare_sums(
     quotas,
     each => if members.has(each.name) { division.low(each) } else { 0 },
     targets,
-    group.senders,
+    group.batches,
   )
 }
 
@@ -63,46 +63,46 @@ proof fn too_many_is_true(
   quotas: [Quota],
   division: Division,
   targets: [Size],
-  senders: [Sender],
+  batches: [Batch],
   group: Bottleneck,
 ) {
   require quotas.all_distinct(each => each.name)
-  require targets.size == quotas.size, senders.size == tally.counts.size
+  require targets.size == quotas.size, batches.size == tally.counts.size
   require every at, each in quotas { targets[at] == division.high(each) }
 
   require every set, entry in tally.counts.entry_list() {
-    senders[set].amount == entry.value and senders[set].receivers == entry.key
+    batches[set].items == entry.value and batches[set].bins == entry.key
   }
 
-  require is_bottleneck(senders, targets, group)
+  require is_bottleneck(batches, targets, group)
   claim tally.has_too_many_exclusive(
     quotas,
     division,
-    names_of(quotas, group.receivers),
-    sum_at(targets, group.receivers),
-    sum_at(tally.counts.values(), group.senders),
+    names_of(quotas, group.bins),
+    sum_at(targets, group.bins),
+    sum_at(tally.counts.values(), group.batches),
   )
 
   names = quotas.map(each => each.name)
-  members = names_of(quotas, group.receivers)
+  members = names_of(quotas, group.bins)
   entries = tally.counts.entry_list()
 
-  // Every set that's among the bottleneck's senders has nobody outside the group.
+  // Every set that's among the bottleneck's batches has nobody outside the group.
   prove every set, entry in entries {
-    if group.senders.has(set) { is_inside(entry.key, names, members) }
+    if group.batches.has(set) { is_inside(entry.key, names, members) }
   }
 
   compare_sums(
     entries,
     entry => if is_inside(entry.key, names, members) { entry.value } else { 0 },
     tally.counts.values(),
-    group.senders,
+    group.batches,
   )
   compare_sums(
     quotas,
     each => if members.has(each.name) { division.high(each) } else { 0 },
     targets,
-    group.receivers,
+    group.bins,
   )
 }
 
