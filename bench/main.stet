@@ -1,5 +1,5 @@
 // Times a million items over a thousand destinations. Each item has its own random set of eligible
-// destinations, so the sets never repeat. test/report_time.stet times other layouts.
+// destinations, so the sets never repeat. The scripts in test/ time other layouts.
 import quotamatch { Destination, Matcher, Scores }
 import random
 
