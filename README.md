@@ -1,9 +1,14 @@
 # quotamatch
-Sending each lead, ticket or record to its best-scoring destination usually swamps a few favorites.
-This package learns a handicap for each destination, so that sending every item to its best
-*adjusted* match also gives the destinations their target shares.
+This package sends leads, tickets or other items to the people or queues that suit them best, while
+giving each of those *destinations* its share of the work.
 
-Add it with `stet add DIR local/quotamatch`, where DIR is this folder.
+Always choosing the best score usually swamps a few favorites. So a matcher learns a *handicap* for
+each destination, and subtracts it from that destination's scores. A favorite's handicap rises until
+it wins just often enough.
+
+## A first program
+In your own Stet project, run `stet add DIR local/quotamatch`, where DIR is this folder. Then put
+this in src/main.stet, and run it with `stet run`.
 
 ```stet
 import local/quotamatch { Destination, Matcher }
@@ -13,14 +18,13 @@ fn main() {
   var matcher = Matcher.new(team, step: 10)
 
   for _ in 0..4 {
-    // Give a score for each destination that's eligible, and leave out the others.
     match matcher.assign(Map.of_pairs([("Ana", 80), ("Ben", 65)])) {
       :placed(to) => Console.print("{to.destination}, giving up {to.given_up}")
       :unplaced(reason) => Console.print("unplaced: {reason.name}")
     }
   }
 
-  for group in matcher.out_of_reach() { Console.print("out of reach: {group}") }
+  for line in matcher.out_of_reach() { Console.print("out of reach: {line}") }
 }
 ```
 ```text
@@ -29,195 +33,310 @@ Ana, giving up 0
 Ben, giving up 15
 Ana, giving up 0
 ```
-demo/main.stet is a longer example, with a cap that fills and a target that's out of reach.
+Ana is the better match every time. But after two items her handicap outweighs her lead of 15
+points, so Ben gets the third. demo/main.stet is a longer example, with a cap that fills and a
+target that's out of reach.
 
-| Call | What it does |
-|-|-|
-| `Matcher.new(destinations, step)` | Fails if there are no destinations, two have one name, one is already over its cap, or a total is over the limits below. |
-| `assign(scores)` | Places an item, and returns its destination, its score and the score given up. Or it says that the item is unplaced, as `:none_eligible` or `:all_full`. It fails if a name is unknown. |
-| `preview(scores)` | Returns what `assign` would, and changes nothing. |
-| `standings()` | Each destination's count, target and handicap, and whether it has room or is paused. |
-| `handicap(name)` | The points that will be subtracted from that destination's next score. |
-| `out_of_reach()` | The targets that eligibility has ruled out. |
-| `destinations()` | The destinations with all that's been learned, to carry on from later. |
-| `pause`, `resume`, `set_share`, `set_cap`, `join`, `level` | Change the team while it runs. See below. |
-| `move(giver, receiver, count)` | Hands placed items to a colleague. See below. |
-| `placed`, `given_up` | Running totals of the items placed and the score given up. |
+## Everyday use
+### Setting up
+`Matcher.new(destinations, step)` takes the *team*, in which each destination has a name, a share
+and perhaps a cap. Shares are relative, so 3 and 1 mean 75% and 25%. A cap is the most items that a
+destination may have in all. The call fails if there are no destinations, two have one name, one is
+already over its cap, or a total is over the [limits](#limits).
 
-## How it balances
-A destination is *on duty* unless it's paused, and *open* if it also has room. Each placed item:
-- raises the winner's handicap by step × average share ÷ its share, and
-- lowers every open destination's, the winner's included, by step × average share ÷ the total share
-  of those that were open when the item arrived.
-
-Other handicaps stand still. Fractions are carried, and a handicap is rounded down when it's used or
-shown. Until the first change or full destination, that comes to
-
-    handicap = step × surplus × average share ÷ its share, rounded down
-
-where its *surplus* is the items that it has, less its share of all that have been placed.
-
-So a favorite's handicap rises until it wins just often enough. A tie in adjusted score goes to the
-higher score, and then to the name that sorts first.
-
-**Start with a step of about a hundredth of the range of your scores,** such as 1 for scores from 0
-to 100. Multiply coarser scores, such as one to five stars, by 25 first. With equal shares, a
-favorite that leads by 30 points stays about 30 ÷ step items ahead, however many arrive. So a larger
-step keeps closer to the targets, which matters if there are few items, and gives up more score.
-
-A destination that's paused, full or seldom eligible still counts in the average share. If its share
-is large, the others act as if the step were larger, and give up more score. Beside an idle share of
-28, two shares of 1 act as if it were ten times as large. If its share is small, they act as if the
-step were smaller, and a favorite gets further ahead.
-
-The score *given up* is how much higher the best eligible destination with room scored. A better one
-that was full doesn't count, since the cap cost that score and balance didn't.
+The step says how far each item moves a handicap. **Start with a step of about a hundredth of the
+range of your scores,** such as 1 for scores from 0 to 100. Multiply coarser scores, such as one to
+five stars, by 25 first. With equal shares, a favorite that leads by 30 points stays about 30 ÷ step
+items ahead, however many arrive. So a larger step keeps closer to the targets, which matters if
+there are few items, and gives up more score.
 
 A cap isn't paced, since the matcher doesn't know how many items will come. One that's below the
 destination's target fills early, and leaves no room for better items that arrive later. If you know
 roughly how many items to expect, lower the share to match the cap.
 
-## Changing the team
-A change counts from when it's made. It moves no count, and no handicap but that of whoever joins or
-is levelled. The report and the score given up carry on.
+### Placing items
+Call `assign(scores)` with a score for each destination that's *eligible* for the item, and leave
+out the others. It fails if a name is unknown. `preview(scores)` returns what `assign` would, and
+changes nothing.
 
-| Call | What it does |
-|-|-|
-| `pause(name)`, `resume(name)` | A paused destination is treated as left out of every item's scores, so you can go on scoring it. It's owed nothing for that time. Everyone may be paused at once. |
-| `set_share(name, share)` | Sets its share of the items from now on. |
-| `set_cap(name, cap)` | Sets its cap, or removes it if that's `none`. |
-| `join(name, share, cap)` | Adds a newcomer at the end, on duty, with a count of 0. The share is 1 and there's no cap, unless you give them. |
-| `level(name, colleague)` | Gives it the colleague's handicap, and changes nothing else. |
+A destination is *on duty* unless it's paused, and *open* if it's also below its cap. The item goes
+to the open, eligible destination whose score is highest once its handicap is subtracted. A tie goes
+to the higher score, and then to the name that sorts first.
+
+You get back the destination, its score and the score *given up*, which is how much higher the best
+open, eligible destination scored. A better one that was full doesn't count, since the cap cost that
+score and balance didn't.
+
+If nobody can take the item, it's unplaced, as `:none_eligible` or `:all_full`. It moves no
+handicap, and the matcher doesn't keep it. If you might send it again, `preview` it first, and only
+`assign` it once it would be placed. Otherwise it counts twice in the report on what's out of reach.
+
+### Seeing how it's going
+`standings()` gives each destination's count, target and handicap, and says whether it has room or
+is paused. `handicap(name)` gives the points that will be subtracted from one destination's next
+score. The fields `placed` and `given_up` are running totals of the items and the score given up.
+
+`out_of_reach()` is the *report*. It looks at who was eligible for each item so far, and returns the
+groups whose targets no assignment could have met, whatever the scores. Its lines are of two kinds,
+and one cause often shows as both.
+- A `:too_few_eligible` line reads "Ana + Ben should get 50 items, but can get at most 30". Two
+  people who depend on the same few items are reported, even if either could meet their target
+  alone.
+- A `:too_many_exclusive` line reads "Cy should get 50 items, but 70 can go nowhere else".
+
+A member of a group that's out of reach even alone also gets a line of its own. **Its miss is part
+of its group's, so don't add the two.** Here the group is 100 items short, and 99 are small's.
+```text
+small + big should get 550 items, but can get at most 450
+small should get 100 items, but can get at most 1
+```
+
+### Changing the team
+A *change* counts from when it's made. It moves no count, and no handicap but that of whoever joins
+or is levelled. The report and the score given up carry on, and setting what's already so changes
+nothing.
+- `pause(name)` treats a destination as left out of every item's scores until `resume(name)`, so you
+  can go on scoring it. It's owed nothing for that time. Everyone may be paused at once.
+- `set_share(name, share)` sets its share of the items from now on.
+- `set_cap(name, cap)` sets its cap, or removes it if that's `none`.
+- `join(name, share, cap)` adds a newcomer at the end, on duty, with a count of 0. The share is 1
+  and there's no cap, unless you give them.
+- `level(name, colleague)` gives it the colleague's handicap, and changes nothing else.
 
 A change fails with a `ChangeError` for an unknown name, a newcomer's name that's taken, a cap below
-the count, or shares that total more than the limit below. Then nothing has changed, and nor has it
-if you set what's already so.
-
-A newcomer starts with the middle handicap of the open destinations, or of all if none is open. Of
-two middle ones, it takes the higher.
+the count, or shares that total more than the limit. Then nothing has changed.
 
 **After a join, a return or a lifted cap, level that person with a colleague who takes the same kind
-of items and was open all along.**
+of items and was open all along.** Otherwise they can be *flooded*, and win nearly every item that
+they're eligible for, hundreds in a row. Or they can get none for as long.
 ```stet fragment
-// Ana takes the same kind of leads as these three, and has never been paused or full.
+// Ana takes the same kind of leads as Eve, and has never been paused or full.
 matcher.join("Eve", share: 50)
 matcher.level("Eve", colleague: "Ana")
-
-matcher.resume("Cy")
-matcher.level("Cy", colleague: "Ana")
-
-matcher.set_cap("Ben", none)
-matcher.level("Ben", colleague: "Ana")
 ```
-Otherwise they can be flooded, and win nearly every item that they're eligible for, hundreds in a
-row. Or they can get none for as long. That's because handicaps drift in any team where some are
-eligible more often than others. The handicap of someone who's paused or full is left behind, and
-the middle one may belong to someone with other work. The matcher can't know who their peers are.
-
 A destination that's on duty but left out of the scores builds up a shortfall, and then wins nearly
 all that it can until it has caught up. Pause it instead, or level it to write the shortfall off.
 
-Someone who leaves is paused for good. Their share still counts in the average and toward the limit.
-**Move their items first. Then leave their share alone, unless it's far above their colleagues', in
-which case lower it to a typical one.** Don't make it tiny:
-- Small idle shares weaken the balancing, as large ones strengthen it. Take two shares of 50, a step
-  of 1 and a favorite that leads by 30 points. Beside twenty leavers with shares of 50, they split
-  1,000 items 515 to 485. If the leavers' shares are 1, it's 638 to 362.
-- A move is priced at the giver's present share. If that was just cut from 50 to 1, handing on 100
-  items can lower their handicap by thousands, and they'd be flooded if they came back.
+Someone who leaves is paused for good. **Move their items first. Then leave their share alone,
+unless it's far above their colleagues', in which case lower it to a typical one.**
 
-A standing's target grows only with the items placed while that destination is on duty. Each is
-divided among those on duty, full or not, by the shares then in force.
-
-## Handing items to a colleague
+### Handing items to a colleague
 If a manager reassigns items that were already placed, tell the matcher, so that later items make up
 for it. You vouch that the receiver suits them.
 ```stet fragment
 matcher.move("Ana", "Ben")  // One item, from Ana to Ben.
 matcher.move("Ana", "Ben", count: 20)
 ```
-The giver's count falls by that number, and the receiver's rises by it. For each item, the giver's
-handicap falls and the receiver's rises by step × average share ÷ its own share, at today's shares.
-Anyone who has items can give them, even if they're paused or full, and their handicap falls all the
-same. Nobody else's count or handicap moves, and nor do the total placed, the standings' targets or
-the score given up.
+The giver's count and handicap fall, and the receiver's rise. Anyone who has items can give them,
+even if they're paused or full, and giving makes room under a cap again.
 
-A move fails with a `MoveError` for an unknown name, or more items than the giver has. Otherwise,
+A *move* fails with a `MoveError` for an unknown name, or more items than the giver has. Otherwise,
 moving none, or to the giver itself, changes nothing. **Any other move also fails if the receiver is
 paused, or would end over its cap,** so resume it or raise its cap first. A move that fails has
 moved nothing.
 
-The report's items stay as they are, so it still goes by who was eligible when each arrived. It can
-say that someone can get at most 3, though moves have given them 5. The giver's items from this
-matcher go first. Any more come off the count that it started with, and add to the receiver's
-starting count, and the report's room follows those counts. So moving items back doesn't always
-restore the starting counts, and the report may differ afterward.
+### Saving and carrying on
+Save every field of `matcher.destinations()`. To *rebuild* the matcher, pass them to `Matcher.new`
+with the same step. It keeps their pauses, handicaps and standings, and makes the same choices. Its
+`given_up` and its report start afresh. To add someone or change a share, rebuild first, and then
+make the change.
 
-A move isn't a change to the team. If the counts were all that had to be saved, they still are.
+## What's proved and what's tested
+### What's proved
+The compiler proves each of these for every input, in calls that don't panic. Some refer to the
+[fine points](#fine-points), which give the exact rules.
 
-## Targets that are out of reach
-`out_of_reach()` looks at who was eligible for each item so far, and returns the groups that no
-assignment could have served, whatever the scores.
-- `:too_few_eligible`, as in "Ana + Ben should get 50 items, but can get at most 30". Two people who
-  depend on the same few items are reported, even if either could meet their target alone.
-- `:too_many_exclusive`, as in "Cy should get 50 items, but 70 can go nowhere else".
+- **Caps hold.** No destination ever has more than its cap.
+- **Each item goes where the rule says,** and is unplaced only if no eligible destination is open.
+  The score given up and its total are right, and `preview` agrees with `assign`.
+- **Only the differences between an item's scores matter.** Adding the same whole number to all of
+  them changes neither where it goes nor the score given up. Nor does listing them in another order.
+- **No item is lost or counted twice.** A placed item adds one to its destination's count and no
+  other, and an unplaced one adds to none. A giver loses just the items that the receiver gains.
+- **A setup, an item, a change or a move is refused just when this page says,** and a refusal
+  changes nothing. For all but a change, the reason that's given is true.
+- **A matcher starts with the destinations that it's given,** and with the handicaps and targets
+  that they carry or that their counts give.
+- **An item moves each handicap and each standing's target by just what the fine points say,** to
+  the precision that they're carried in. `handicap` and `standings()` give the handicaps that are
+  used, and the standings have the right names, order, counts, room and pauses.
+- **A change does just what's listed for it,** and moves nobody's target in the standings or part in
+  the report. A newcomer is owed nothing, and has the handicap of someone who's open, if anyone is.
+- **A move changes two counts, starting counts and handicaps as the fine points say.** It leaves
+  alone all that they list, and every share, cap, pause and part. It never adds to the count of
+  someone who's paused, and moving none, or to the giver itself, changes nothing.
+- **A paused destination gets no items.** If only items arrive meanwhile, it comes back with the
+  handicap, the standing's target and the part that it left with.
+- **A favorite isn't swamped, and the destinations get their shares,** within the bounds and on the
+  conditions in [How close it keeps](#how-close-it-keeps).
+- **A rebuilt matcher is like the one that was saved,** if it has the same step and at most 2^55
+  items. It has the same destinations, pauses, handicaps and targets, and makes the same choice for
+  the next item.
+- **The counts give the handicaps** of a new matcher that's given nothing `carried` and nobody
+  paused, and are all that has to be saved, through any items until someone is full. A move keeps
+  that so.
+- **The report counts the right items,** each once, for just its eligible destinations that were on
+  duty. Its targets follow from the parts and the room as the fine points say, and no line asks for
+  more than its destinations' room. A team that's simply full has no `:too_many_exclusive` line.
 
-One cause often shows as both. A miss that's only rounding isn't reported.
+### What's checked as it runs
+- **Whoever is reported really is out of reach.** A line's `target` is the total of its
+  destinations' rounded targets, and no assignment of the report's items gets closer to it than
+  `closest`. The search isn't proved. A proved function checks each group and member that it finds,
+  on every call, and the call panics if one is wrong.
+- Positions and totals inside `assign` and `out_of_reach()` are checked too, and so are the
+  [limits](#limits).
 
-A member of a group that's out of reach even alone also gets a line of its own, of the same kind.
-That means that it was eligible for fewer items than its target, or that more than its target could
-go nowhere else. These lines come straight after their group's, in the order that the destinations
-were given. A group of one has just one line.
-```text
-small + big should get 550 items, but can get at most 450
-small should get 100 items, but can get at most 1
-```
-**A member's miss is part of its group's, so don't add the two.** Here the group is 100 items short,
-and 99 of those are small's.
+### What's only tested
+- **The report misses nothing.** So an empty one means that the targets could have been met within
+  the caps, and some assignment does reach `closest`, caps aside. It's compared with trying every
+  assignment of up to 20 items to four destinations, with caps, starting counts and refused items,
+  and with trying every group of eight destinations, with caps and up to 2,400 items. In those
+  teams, whoever is out of reach even alone has just one line, in the right place. The search is
+  also compared with the graph package's maximum flow, on up to 100 destinations, and it finds each
+  of a dozen groups that were planted among 289.
+- **Rounding doesn't tip one of the report's targets.** It's exact to the item beside a share of any
+  size that has no room, while up to 2,000 others take turns on duty.
+- **All the rules work together.** A model with exact fractions is run through moves and every kind
+  of change, on up to five destinations with starting counts and with shares large and small. Each
+  choice, standing and report has to agree with it. A matcher that's rebuilt along the way has to go
+  on making the same choices, with the same standings.
+- **Shares come close to their targets when eligibility varies,** on random streams. What a full
+  destination can't take is spread in proportion, and one whose starting count is even with the
+  others' gets just its share from then on.
+- **The total score is close to the best in hindsight** for the same counts. On a few random streams
+  with up to eight destinations, uneven shares and partial eligibility, it's within half a step for
+  each item. With three equal shares, a cap at half of the favorite's target, a step of 1 and scores
+  from 0 to 100, it's within two points for each item. Neither is a limit: where most of the share
+  belongs to a destination that fills early, the loss can be six points for each item.
+- **The report stays quick.** It's about as quick for territories and tiers as for sets that are
+  drawn at random, with up to 4,000 destinations, and where all of those have caps. Its time and
+  memory stay in proportion where large sets overlap, as tiers, skills, ranges or peer review, among
+  1,200 destinations. For tiers and peer review among up to 4,000, it has to take under 5 seconds
+  and 2 GB.
+- **The other calls stay quick.** Placing is timed while 40,000 caps fill, changes after half a
+  million earlier rounds of them, and moving a billion items against moving one.
+- **The smaller things have tests of their own.** They are the advice on levelling and on leavers,
+  that a newcomer's handicap is the middle one, the standings' targets as floats, the reason for a
+  refused change, which of a move's faults is given, the order of the report's lines,
+  `Destination.has_room` and the wording of messages.
 
-The report's targets allow for changes and caps. A destination's *room* is the number of the
-report's items that arrived while it was on duty, or its present cap less its starting count, if
-that's less. The starting count is the one that it came to this matcher with, as moves have left it.
-- Each item that this matcher has seen is divided among those on duty when it arrived, by the shares
-  then in force. That includes items that found every eligible destination full, but not those that
-  had none on duty. A destination's parts are added up.
-- A destination whose exact part is more than its room has its room as its target. What's left is
-  divided again among the others, in proportion to their parts, until no part is more than its room.
-- Only then is each target rounded: down for `:too_few_eligible`, and up for `:too_many_exclusive`.
-- If there are more items than the whole team has room for, each target is its room, and there are
-  no `:too_many_exclusive` lines. The team is simply full.
+## Fine points
+### How handicaps and targets move
+Each placed item raises the winner's handicap by step × average share ÷ its share. It also lowers
+every open destination's, the winner's included, by step × average share ÷ the total share of those
+that were open when the item arrived. Other handicaps stand still. So the items that one destination
+can't take are spread over the others in proportion to their shares.
+
+Handicaps and targets are carried to 126 binary places, so all the rounding in a matcher's life is
+far below a millionth. A handicap is rounded down when it's used or shown. Until the first change or
+full destination, it comes to
+
+    handicap = step × surplus × average share ÷ its share, rounded down
+
+where its *surplus* is the items that it has, less its share of all that have been placed.
+
+A standing's target grows only with the items placed while that destination is on duty. Each is
+divided among those on duty, full or not, by the shares then in force.
+
+A newcomer starts with the middle handicap of the open destinations, or of all if none is open. Of
+two middle ones, it takes the higher. Levelling is still needed because handicaps drift in any team
+where some are eligible more often than others. The handicap of someone who's paused or full is left
+behind, and the middle one may belong to someone with other work. The matcher can't know who their
+peers are.
+
+### Idle shares
+A destination that's paused, full or seldom eligible still counts in the average share. If its share
+is large, the others act as if the step were larger, and give up more score. Beside an idle share of
+28, two shares of 1 act as if it were ten times as large.
+
+If its share is small, they act as if the step were smaller, and a favorite gets further ahead. So
+don't make a leaver's share tiny. Take two shares of 50, a step of 1 and a favorite that leads by 30
+points. Beside twenty leavers with shares of 50, they split 1,000 items 515 to 485. If the leavers'
+shares are 1, it's 638 to 362.
+
+### How close it keeps
+These bounds hold over a stream of items of any length, in any order, with no changes or moves among
+them.
+
+Take a favorite, and a rival that stays open and is eligible whenever the favorite is. Let *lead* be
+the most that the favorite outscores it by. The favorite gets no item while its handicap is lead + 1
+or more above the rival's. So it ends at most one item past that point, or else no further ahead
+than it began. If the shares are equal, nobody is paused or full, and the counts are all that has to
+be saved, that limit is lead ÷ step + 1 items more than the rival.
+
+Now take a fresh start from zero, with no caps, pauses or changes, where every item is eligible for
+every destination. Let *slack* be (spread + 1) ÷ step, where no two scores of one item are more than
+*spread* apart, and let *weight* be a destination's share ÷ the average share. It's over its
+standing's target by less than weight × slack + 1 items, and under it by less than
+weight × (slack + 1).
+
+### What a move does
+For each item, the giver's handicap falls and the receiver's rises by step × average share ÷ its own
+share, even if the giver is paused or full. Nobody else's count or handicap moves, and nor do the
+total placed, the standings' targets, the score given up or the report's items.
+
+A move is priced at today's shares, which is why a leaver's items should be moved first. If the
+giver's share was just cut from 50 to 1, handing on 100 items can lower their handicap by thousands,
+and they'd be flooded if they came back.
+
+A destination's *starting count* is the one that it came to this matcher with. The giver's items
+from this matcher go first, and any more pass from its starting count to the receiver's. So moving
+items back doesn't always restore the starting counts, and the report may differ afterward.
+
+### The report's targets
+The report's items are those that this matcher has seen. That includes items that found every
+eligible destination full, but not refused ones, those that had none on duty, or starting counts.
+It goes by who was eligible when each arrived, so it can say that someone can get at most 3, though
+moves have given them 5.
+
+A destination's *room* in the report is the number of those items that arrived while it was on duty,
+or its present cap less its starting count, if that's less. So a line can name someone who's now
+full, and a cap or a move can change anyone's target here. The targets are found in four steps.
+1. Each item is divided among those on duty when it arrived, by the shares then in force. What a
+   destination gets of them all is its *part*, which takes no account of caps.
+2. Each target starts as the part. One that's more than its room is held to that room, and what's
+   left is divided again among the others, in proportion to their parts, until all of them fit.
+3. If there are more items than the whole team has room for, each target is its room, and there are
+   no `:too_many_exclusive` lines. The team is simply full.
+4. Only then is each target rounded, down for `:too_few_eligible` and up for `:too_many_exclusive`,
+   so a miss that's only rounding isn't reported. Without changes, the parts are exact. After one,
+   they keep all of their binary places, and a target within 2^-33 of a whole number counts as that
+   number.
 
 So with equal shares and 900 leads, Ana's cap of 50 gives her a target of 50, and Ben and Cy 425
 each. She's short even alone only if she was eligible for fewer than 50.
 
-What a cap can't take may raise a paused destination's target in the report, but only up to the
-number of items that arrived while it was on duty. Its handicap and standing don't move. That limit
-holds for each destination alone, and not for a group. So a cap's overflow can make a whole shift
-seem short, though every item was scored for everyone. Lowering the capped share to match the cap
-avoids that.
+A member is out of reach even alone if it was eligible for fewer items than its target, or if more
+than its target could go nowhere else. Its line is of the same kind as its group's. These lines come
+straight after the group's, in the order that the destinations were given, and a group of one has
+just one line.
 
-An unplaced item that's sent again counts twice in the report. If you might send one again,
-`preview` it first, and only `assign` it once it would be placed.
+What a cap can't take may raise a paused destination's target here, up to its room, though its
+handicap and standing don't move. That limit holds for each destination alone, and not for a group.
+So a cap's overflow can make a whole shift seem short, though every item was scored for everyone.
+Lowering the capped share to match the cap avoids that.
 
-The standings' targets don't allow for caps, and are of the items placed, including carried-over
-ones. So after a cap fills or a rebuild, either can show a miss that the other doesn't.
+The standings' targets don't allow for caps, and are of the items placed, including starting counts.
+So after a cap fills or a rebuild, either they or the report can show a miss that the other doesn't.
 
-## Saving and carrying on
-Save every field of `matcher.destinations()`, and pass them to `Matcher.new` with the same step. The
-new matcher keeps their pauses, handicaps and standings, and makes the same choices. Its `given_up`
-and `out_of_reach()` start afresh.
+### What's saved
+Until the first change or full destination, the counts hold all that's been learned, and a move
+isn't a change. Once they don't, each destination also has its handicap and target in `carried`, and
+keeps those whatever step, shares or others it's given with. One that's given with just a count
+starts with the handicap that its surplus gives, and with its plain share of all the counts as its
+target.
 
-Until the first change or full destination, the counts hold all that's been learned. Once they
-don't, each destination also has its handicap and target in `carried`, and keeps those whatever
-step, shares or others it's given with. One that's given with just a count starts with the handicap
-that its surplus gives, and with its plain share of all the counts as its target. So to add someone
-or change a share, make the matcher first, and then make the change as described above.
+### Limits
+A score can be any Int. The step, each share and the total of the shares, including those of people
+who are paused, can be from 1 to 2^32 - 1. A share or a step that's out of range panics where it's
+passed in. The starting counts can add up to 2^55, and a count stops with a panic at 2^56.
 
-## Size and limits
-A score can be any Int. The step, and the total of the shares, can be from 1 to 2^32 - 1, and the
-starting counts can add up to 2^55. Handicaps and targets are carried to 126 binary places,
-so all the rounding in a matcher's life is far below a millionth.
+A `carried` that's made up by hand can overflow and panic, if it's near 2^126. So can a handicap
+after hundreds of moves of about 2^55 items, with the largest step and shares, and changes between
+them. `out_of_reach()` can also panic on so many sets that its search would need tens of GB.
 
+### Time and memory
 Placing an item takes no longer when it fills a cap. `join` sorts the team's handicaps, and the
 other changes take the same short time in any team. So does a move, of any number of items.
 
@@ -230,130 +349,3 @@ sets, it can take ten seconds.
 
 The report's memory is in proportion to the team and the sizes of the different sets, however they
 overlap. With 4,000 nested tiers, or peer review among 3,000, it takes under a second and 300 MB.
-
-## What's proved
-Each of these holds for every input, in calls that don't panic.
-
-A *target* here is the one in the standings, except in the list on the report. Turning it into the
-float that's shown is only tested. A *part* is a destination's share of the report's items, before
-caps. The report's own targets also depend on room, so a cap or a move can change them for anyone,
-even someone who's paused.
-
-**Setting up**
-- `Matcher.new` accepts every setup but those that its row in the table lists, and a refusal names a
-  fault that the setup has. The matcher starts with the names, shares, caps, counts and pauses
-  given, and with the handicaps and targets that they carry or that their counts give.
-
-**Placing an item**
-- An item goes to the open, eligible destination that has the highest adjusted score, and is
-  unplaced only if there's none. It's refused only if it names an unknown destination, and the
-  refusal gives that name. `preview` returns what `assign` would.
-- No destination ever has more than its cap.
-- Adding the same whole number to all of an item's scores changes neither where it goes nor the
-  score given up. Nor does listing the scores in another order.
-- A placed item adds one to its destination's count and no other. An unplaced item changes no count
-  of a destination, and a refused one changes nothing.
-- An item moves each handicap and target by just what the rules above say, to 126 binary places.
-- The score given up is as described above, and `given_up` is its total.
-- `handicap` and `standings()` give the handicaps that are used. The standings also have the right
-  names, order, counts, room and pauses.
-- A matcher that's rebuilt from its `destinations()`, with the same step and at most 2^55 items,
-  has the same destinations, with their pauses, handicaps and targets, and makes the same choice for
-  the next item.
-
-**Changing the team**
-- A change is refused just when the list above says, and then changes nothing. Nor does setting
-  what's already so.
-- A pause, a resume, a share or a cap sets just that. It moves nobody's count, handicap, target or
-  part, nor the score given up or the report's items.
-- `level` gives one destination its colleague's handicap, and moves nothing else.
-- `join` adds the newcomer last, on duty, with nothing placed or owed, and moves nothing else. Its
-  handicap is that of someone who's open, if anyone is. That it's the middle one is only tested.
-
-**Moving items**
-- A move is refused just when the section on moves says, for a reason that's true, and then changes
-  nothing. Nor does moving none, or to the giver itself.
-- Otherwise the giver loses just the items that the receiver gains, and their handicaps and starting
-  counts move as that section says, to 126 binary places for each item. No other destination
-  changes. Nor does any share, cap, pause, target or part, the total placed, the score given up or
-  the report's items.
-- No move takes a destination over its cap, or adds to the count of one that's paused.
-- If the counts were all that had to be saved, they still are, and each handicap is exactly the one
-  that its new surplus gives.
-
-**Over a stream of items of any length, in any order, with no changes or moves among them**
-- A paused destination gets nothing, and comes back with the handicap, the target and the part that
-  it left with. The others' handicaps may have risen meanwhile, so it can still win a long run of
-  items unless you level it.
-- In a new matcher that's given nothing `carried` and nobody paused, each handicap is exactly the
-  one that its surplus gives, and the counts are all that has to be saved, until someone is full.
-- A favorite isn't swamped. Take a rival that stays open and is eligible whenever the favorite is,
-  and let *lead* be the most that the favorite outscores it by. The favorite gets no item while its
-  handicap is lead + 1 or more above the rival's. So it ends at most one item past that point, or
-  else no further ahead than it began. If the shares are equal, nobody is paused or full, and the
-  counts are all that has to be saved, that limit is lead ÷ step + 1 items more than the rival.
-- The destinations get their shares. Let *slack* be (spread + 1) ÷ step, where no two scores of one
-  item are more than *spread* apart, and let *weight* be a destination's share ÷ the average share.
-  It's over its target by less than weight × slack + 1 items, and under it by less than
-  weight × (slack + 1). This needs a fresh start from zero, no caps, pauses or changes, and every
-  item to be eligible for every destination.
-
-**The report on what's out of reach**
-- Each item that has an eligible destination on duty is tallied once, for just those destinations,
-  even if they're all full. Refused items and carried-over counts aren't tallied.
-- Before it's rounded, each target is the same multiple of the destination's part, or its room if
-  that's less. They add up to the tallied items, unless the team has no room for that many. Then
-  each is its room, and no line is `:too_many_exclusive`. Without changes, the parts are the exact
-  shares. After one, they're used with all of their 126 binary places, and a target within 2^-33 of
-  a whole number counts as that number. That this covers the parts' rounding is only tested.
-- No line asks for more than its destinations' room, as the report counts it. That takes off only
-  their starting counts, so a line can name someone who's now full.
-- A group or a member that's reported really is out of reach. A line's `target` is the total of its
-  destinations' rounded targets, and no assignment of the tallied items gets closer to it than
-  `closest`. This rests on a check that runs on every call (see below). It doesn't show that a group
-  or a member is ever reported, which is only tested.
-
-## What's checked as it runs
-- The search inside `out_of_reach()` isn't proved. Each group and member that it finds is checked by
-  a function that is, and the call panics if one is wrong.
-- Positions and totals inside `assign` and `out_of_reach()`, and counts, which stop at 2^56. A
-  `carried` that's made up by hand can overflow, if it's near 2^126. So can a handicap after
-  hundreds of moves of about 2^55 items, with the largest step and shares, and changes between them.
-  `out_of_reach()` can also panic on so many sets that its search would need tens of GB.
-- A share or a step that's out of range panics where it's passed in.
-
-## What's only tested
-- That all the rules work together through changes and moves. A model with exact fractions is run
-  through moves and every kind of change, on up to five destinations with starting counts and with
-  shares large and small. Each choice, standing and report has to agree with it, and a matcher
-  that's saved and made again along the way has to make the same choices and have the same
-  standings.
-- That `out_of_reach()` misses nothing, so that an empty report means that the targets could have
-  been met within the caps, and that some assignment does reach `closest`, caps aside. It's compared
-  with trying every assignment of up to 20 items to four destinations, with caps, carried-over
-  counts and refused items, and with trying every group of eight destinations, with caps and up to
-  2,400 items. Its search is also compared with the graph package's maximum flow, on up to 100
-  destinations, and it finds each of a dozen groups that were planted among 289.
-- That the report is exact to the item beside a share of any size that has no room, while up to
-  2,000 others take turns on duty.
-- That each destination that's out of reach even alone has just one line of its own, in the right
-  place. That's compared with counting its items by hand, in those teams of four and eight.
-- That shares come close to their targets on random streams in which eligibility varies, and that
-  what a full destination can't take is spread in proportion.
-- That the total score is close to the best in hindsight for the same counts. On a few random
-  streams with up to eight destinations, uneven shares and partial eligibility, it's within half a
-  step for each item. With three equal shares, a cap at half of the favorite's target, a step of 1
-  and scores from 0 to 100, it's within two points for each item. Neither is a limit: where most of
-  the share belongs to a destination that fills early, the loss can be six points for each item.
-- That `out_of_reach()` is about as quick for territories and tiers as for sets that are drawn at
-  random, with up to 4,000 destinations, and where all of those have caps.
-- That its time and memory stay in proportion where large sets overlap, as tiers, skills, ranges or
-  peer review, among 1,200 destinations. For tiers and peer review among up to 4,000, it has to take
-  under 5 seconds and 2 GB.
-- That placing is about as quick while 40,000 caps fill, and that changes are about as quick after
-  half a million earlier rounds of them. That moving a billion items is about as quick as moving
-  one.
-- That a destination that's given a count level with the others' gets just its share from then on.
-- What the advice on levelling and on leavers does, in a few examples.
-- The `target` in the standings as a float, the reason that a refused change gives, the wording of
-  messages, and that a rebuilt matcher goes on making the same choices after its first.
