@@ -52,6 +52,16 @@ internal fn is_below_cap(placed: Size, cap: Size?) -> Bool {
   placed < most
 }
 
+// These come from private modules. `stet doc` shows their fields only if the aliases are here.
+
+// A whole number, and a fraction in units of 2^-126.
+pub type Fine = fine.Fine
+pub type Whole = fine.Whole
+pub type Fraction = fine.Fraction
+
+pub type OutOfReach = reach.OutOfReach
+pub type Problem = reach.Problem
+
 pub type Matcher {
   by_name: Map<Text, Member>,
   step: Step,

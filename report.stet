@@ -9,9 +9,6 @@
 // 5. packing.stet does the search for that, by fitting as many items into the bins as it can.
 part of quotamatch
 
-pub type OutOfReach = reach.OutOfReach
-pub type Problem = reach.Problem
-
 // `owed` is what a share of 1 is owed of the item.
 fn Matcher.count_for_report(edit self, scores: Scores, owed: Fine) {
   proved require @has_eligible(scores)

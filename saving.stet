@@ -4,11 +4,6 @@ part of quotamatch
 // A destination's handicap and its target in the standings, with their fractions.
 pub data Carried { handicap: Fine, target: Fine }
 
-// A whole number, and a fraction in units of 2^-126.
-pub type Fine = fine.Fine
-pub type Whole = fine.Whole
-pub type Fraction = fine.Fraction
-
 // The destinations as they stand now, in the order that they were given. They hold all that has
 // been learned, so a new matcher that's made from them makes the same choices. They have nothing
 // `carried` for as long as the counts are enough for that.
